@@ -1,0 +1,61 @@
+// Compares each placement with a slow model that keeps nothing but the edges.
+import edgeshard { Full, Sharder }
+import random
+
+type Name = Int where 0 <= it < 12
+type Few = Int where 1 <= it <= 5
+type Capacity = Int where 0 <= it <= 8
+
+type Model { capacity: Int, shards: List<List<(Int, Int)>> }
+
+fn Model.degree(self, node: Int) -> Int {
+  @shards.sum(edges => edges.sum(((source, target)) => Int(source == node) + Int(target == node)))
+}
+
+// The nodes of a shard, in the order that they first appear.
+fn Model.nodes(self, shard: Int) -> List<Int> {
+  var nodes = List<Int>()
+  for (source, target) in @shards[shard] {
+    _ = nodes.push_unique(source)
+    _ = nodes.push_unique(target)
+  }
+
+  nodes
+}
+
+// The best shard copies the fewest nodes, then the best-connected ones, and then is the emptiest.
+fn Model.choice(self, source: Int, target: Int) -> Int? {
+  open =
+    List.filled_by(@shards.size, shard => shard).filter(shard => @shards[shard].size < @capacity)
+  try open.min_by(shard => {
+    copied = [source, target].filter(node => not @nodes(shard).has(node))
+    (copied.size, -copied.sum(node => @degree(node)), @shards[shard].size)
+  })
+}
+
+fn check_against_model(shard_count: Int, capacity: Int, edges: [(Int, Int)]) {
+  var sharder = Sharder<Int>.new(shard_count, capacity)
+  var model = Model { capacity, shards: List.filled(shard_count, List<(Int, Int)>()) }
+  for (source, target) in edges {
+    shard = model.choice(source, target) else {
+      expect sharder.add(source, target) fails Full { .. }
+      continue
+    }
+
+    model.shards[shard].push((source, target))
+    placed = sharder.add(source, target)
+    expect placed.shard == shard
+    expect model.nodes(shard).find(source) == Int(placed.edge.source)
+    expect model.nodes(shard).find(target) == Int(placed.edge.target)
+  }
+}
+
+test "short streams match the model" (count: Few, capacity: Capacity, edges: List<(Name, Name)>) {
+  check_against_model(count, capacity, edges.map(((source, target)) => (Int(source), Int(target))))
+}
+
+test "a long stream with hubs matches the model until every shard is full" {
+  var rng = random.new(each(0..4))
+  edges = List.filled_by(300, _ => (rng.below(1 + rng.below(12)), rng.below(80)))
+  check_against_model(each(3, 17), 17, edges)
+}
