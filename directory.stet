@@ -32,3 +32,8 @@ pub fn Directory.add_endpoint(edit self, node: Node, shard: u32) -> u32 {
   footprint.add_replica(Replica { shard, local })
   local
 }
+
+pub fn Directory.into_parts(take self) -> (List<List<Node>>, Map<Node, Footprint>) {
+  Directory { nodes, footprints } = take self
+  (nodes, footprints)
+}

@@ -3,13 +3,17 @@
 pub module
 
 import ./directory { Directory }
+import ./footprint
 import ./loads { Loads }
+import ./partition
 import ./placement
+import ./shard as shards
 
 pub type ShardCount = loads.ShardCount
-
-// An edge, between two of its shard's local node numbers.
-pub data Edge { source: u32, target: u32 }
+pub type Edge = shards.Edge
+pub type Replica = footprint.Replica
+pub type Shard<Node: Owned> = shards.Shard<Node>
+pub type Partition<Node: Key + Copy + Owned> = partition.Partition<Node>
 
 // Where an edge went. It's final, so the edge can be sent on to its shard at once.
 pub data Placement { shard: u32, edge: Edge }
@@ -54,4 +58,10 @@ pub fn Sharder.add(edit self, source: Node, target: Node) -> ignorable Placement
   @edges[shard].push(edge)
   @loads.add_edge(shard)
   Placement { shard, edge }
+}
+
+// Ends the stream, and picks every node's master.
+pub fn Sharder.finish(take self) -> Partition<Node> {
+  Sharder { directory, edges, .. } = take self
+  partition.build(directory, edges)
 }

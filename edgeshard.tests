@@ -26,3 +26,32 @@ test "an edge is refused once every shard is full, and leaves no trace" {
 }
 
 expect "{Full { shard_count: 2, capacity: 5 }}" == "all 2 shards are at their capacity of 5 edges"
+
+fn sharded(shard_count: ShardCount, capacity: Size, edges: [(Text, Text)]) -> Partition<Text> {
+  var sharder = Sharder<Text>.new(shard_count, capacity)
+  for (source, target) in edges { sharder.add(source, target) }
+  sharder.finish()
+}
+
+test "a copied node's master goes to the shard with the fewest, counting nodes that come later" {
+  graph = sharded(2, 2, [("hub", "a"), ("hub", "b"), ("hub", "c")])
+  expect graph.shards.map(shard => shard.nodes) == [["hub", "a", "b"], ["hub", "c"]]
+  expect graph.replicas_of("hub")
+    == [Replica { shard: 0, local: 0 }, Replica { shard: 1, local: 0 }]
+  expect graph.master_of("hub") == Replica { shard: 1, local: 0 }
+  expect graph.master_of("b") == Replica { shard: 0, local: 2 }
+  expect graph.shards[1].is_master(0) and not graph.shards[0].is_master(0)
+}
+
+test "nodes that are on the same shards take turns" {
+  graph = sharded(2, 1, [("a", "b"), ("b", "a")])
+  expect graph.master_of("a") == Replica { shard: 0, local: 0 }
+  expect graph.master_of("b") == Replica { shard: 1, local: 0 }
+}
+
+test "an empty stream gives empty shards" {
+  graph = sharded(3, 0, [])
+  expect graph.shards.size == 3 and graph.node_count() == 0
+  expect graph.shards.all(shard => shard.nodes.is_empty() and shard.edges.is_empty())
+  expect graph.master_of("a") is none and graph.replicas_of("a").is_empty()
+}
