@@ -3,6 +3,7 @@
 pub module
 
 import ./directory { Directory }
+import ./exchange
 import ./footprint
 import ./loads { Loads }
 import ./partition
@@ -12,6 +13,8 @@ import ./shard as shards
 pub type ShardCount = loads.ShardCount
 pub type Edge = shards.Edge
 pub type Replica = footprint.Replica
+pub type Phase = shards.Phase
+pub type ExchangeLists = exchange.ExchangeLists
 pub type Shard<Node: Owned> = shards.Shard<Node>
 pub type Partition<Node: Key + Copy + Owned> = partition.Partition<Node>
 

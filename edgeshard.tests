@@ -55,3 +55,15 @@ test "an empty stream gives empty shards" {
   expect graph.shards.all(shard => shard.nodes.is_empty() and shard.edges.is_empty())
   expect graph.master_of("a") is none and graph.replicas_of("a").is_empty()
 }
+
+test "the two ends of an exchange list the same nodes, each by its own numbers" {
+  graph = sharded(2, 3, [("a", "b"), ("b", "c"), ("c", "d"), ("c", "a")])
+  [first, second] = graph.shards else panic("there are two shards")
+  expect first.nodes == ["a", "b", "c", "d"] and second.nodes == ["c", "a"]
+
+  expect first.sends(:gather) == Map.of_pairs([(1, [0, 2])])
+  expect second.receives(:gather) == Map.of_pairs([(0, [1, 0])])
+  expect second.sends(:spread) == Map.of_pairs([(0, [1, 0])])
+  expect first.receives(:spread) == Map.of_pairs([(1, [0, 2])])
+  expect second.sends(:gather).is_empty() and first.sends(:spread).is_empty()
+}

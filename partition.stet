@@ -1,5 +1,6 @@
 // The finished shards of a graph.
 import ./directory { Directory }
+import ./exchange { list_masters, list_mirrors }
 import ./footprint { Footprint, Replica }
 import ./masters { choose_masters }
 import ./shard { Edge, Shard }
@@ -13,7 +14,11 @@ pub fn build<Node: Key + Copy + Owned>(
   take directory: Directory<Node>,
   take edges: List<List<Edge>>,
 ) -> Partition<Node> {
-  var masters = choose_masters(directory), shards = List<Shard<Node>>()
+  var masters = choose_masters(directory)
+  var mirror_lists = List.filled_by(masters.size, index => list_mirrors(u32(index), masters[index]))
+  var master_lists = list_masters(mirror_lists, masters)
+
+  var shards = List<Shard<Node>>()
   (node_lists, footprints) = directory.into_parts()
   for index, nodes in take node_lists {
     shards.push(Shard {
@@ -21,6 +26,8 @@ pub fn build<Node: Key + Copy + Owned>(
       nodes,
       edges: replace(edit edges[index], []),
       masters: replace(edit masters[index], []),
+      mirror_lists: replace(edit mirror_lists[index], Map()),
+      master_lists: replace(edit master_lists[index], Map()),
     })
   }
 

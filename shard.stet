@@ -1,8 +1,12 @@
 // One finished shard, as plain data that needs nothing from the others.
+import ./exchange { ExchangeLists }
 import ./footprint { Replica }
 
 // An edge, between two of its shard's local node numbers.
 pub data Edge { source: u32, target: u32 }
+
+// A gather takes values from mirrors to their masters, and a spread takes them back.
+pub type Phase = gather | spread
 
 // `nodes` and `masters` are indexed by local number, and `edges` is in the order of the stream.
 pub data Shard<Node: Owned> {
@@ -10,7 +14,25 @@ pub data Shard<Node: Owned> {
   nodes: List<Node>,
   edges: List<Edge>,
   masters: List<Replica>,
+  mirror_lists: ExchangeLists,
+  master_lists: ExchangeLists,
 }
 
 // Whether this shard's copy of a node is the master. Any other copy is called a mirror.
 pub fn Shard.is_master(self, local: Size) -> Bool { @masters[local].shard == @index }
+
+// Returns the nodes whose values this shard sends to each peer.
+pub fn Shard.sends(self, phase: Phase) -> read ExchangeLists {
+  match phase {
+    :gather => @mirror_lists
+    :spread => @master_lists
+  }
+}
+
+// Returns the nodes that the values from each peer are for, in the order that they're sent.
+pub fn Shard.receives(self, phase: Phase) -> read ExchangeLists {
+  match phase {
+    :gather => @master_lists
+    :spread => @mirror_lists
+  }
+}
