@@ -30,6 +30,19 @@ Full is Shown {
   }
 }
 
+// Returns the least capacity that fits this many edges, with a percentage to spare. Less slack
+// makes the shards more even, and more of it saves copies near the end of the stream.
+pub fn capacity_for(edge_count: Size, shard_count: ShardCount, slack_percent: Size = 0) -> Size {
+  claim result * shard_count >= edge_count
+  claim if slack_percent == 0 { (result - 1) * shard_count < edge_count }
+
+  divisor = 100 * shard_count
+  share = (i128(edge_count) * (100 + slack_percent) + divisor - 1) / divisor
+
+  // No shard can use more room than all of the edges take.
+  Size(min(share, edge_count))
+}
+
 // Takes a graph's edges one at a time. A node can be any value that can be a Map's key.
 pub type Sharder<Node: Key + Copy + Owned> {
   loads: Loads,

@@ -67,3 +67,20 @@ test "the two ends of an exchange list the same nodes, each by its own numbers" 
   expect first.receives(:spread) == Map.of_pairs([(1, [0, 2])])
   expect second.sends(:gather).is_empty() and first.sends(:spread).is_empty()
 }
+
+test "a capacity is an even share of the edges, plus the slack, rounded up" {
+  expect capacity_for(1000, 4) == 250 and capacity_for(1001, 4) == 251
+  expect capacity_for(1000, 4, slack_percent: 5) == 263
+  expect capacity_for(0, 4, slack_percent: 5) == 0
+  expect capacity_for(1 << 56, 1, slack_percent: 1 << 56) == 1 << 56
+}
+
+test "a path fills one shard after another, so only the capacity keeps them even" {
+  path = List.filled_by(100, step => ("{step}", "{step + 1}"))
+  tight = sharded(4, capacity_for(100, 4), path)
+  expect tight.shards.map(shard => shard.edges.size) == [25, 25, 25, 25]
+  expect tight.mirror_count() == 3
+
+  loose = sharded(4, capacity_for(100, 4, slack_percent: 20), path)
+  expect loose.shards.map(shard => shard.edges.size) == [30, 30, 30, 10]
+}

@@ -36,6 +36,11 @@ pub fn build<Node: Key + Copy + Owned>(
 
 pub fn Partition.node_count(self) -> Size { @footprints.size }
 
+// Counts the copies of nodes beyond their masters. A gather or a spread sends one value for each.
+pub fn Partition.mirror_count(self) -> Size {
+  @shards.sum(shard => shard.nodes.size) - @node_count()
+}
+
 // Returns every copy of a node, in order of their shards. A node that's on no edge has none.
 pub fn Partition.replicas_of(self, node: Node) -> [Replica] {
   footprint = @footprints.get(node) else return []

@@ -57,6 +57,7 @@ fn check_lists_match(graph: Partition<Int>, phase: Phase) {
   }
 
   expect sent == received
+  expect sent.values().sum(nodes => nodes.size) == graph.mirror_count()
 }
 
 // Counts degrees shard by shard. A value that was lost or gathered twice would give a wrong total.

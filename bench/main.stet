@@ -1,0 +1,60 @@
+// Times the package on a graph with giant hubs, and compares its copies with placing each edge at
+// random. Its arguments are the numbers of edges and shards, and the slack as a percentage.
+import edgeshard { ShardCount, Sharder }
+import random
+
+// Draws a node so that the degrees follow a power law, with an exponent of about 2.2.
+fn draw_node(edit rng: random.Rng, node_count: Int) -> Int {
+  (rng.float().powi(6) * F64(node_count)).to_int() else panic("it's below node_count")
+}
+
+fn random_copies_per_node(edit rng: random.Rng, edges: [(Int, Int)], shard_count: Int) -> F64 {
+  var nodes = Set<Int>(), replicas = Set<(Int, Int)>()
+  for (source, target) in edges {
+    shard = rng.below(shard_count)
+    nodes.extend([source, target])
+    replicas.extend([(source, shard), (target, shard)])
+  }
+
+  F64(replicas.size) / F64(nodes.size)
+}
+
+fn run(edge_count: Size, shard_count: ShardCount, slack_percent: Size) {
+  var rng = random.new(1)
+  node_count = edge_count.ceil_div(10)
+  edges = List.filled_by(
+    edge_count,
+    _ => (draw_node(edit rng, node_count), draw_node(edit rng, node_count)),
+  )
+
+  start = Clock.monotonic()
+  var sharder =
+    Sharder<Int>.new(shard_count, edgeshard.capacity_for(edge_count, shard_count, slack_percent))
+  for (source, target) in edges { sharder.add(source, target) }
+  placed = Clock.monotonic()
+  graph = sharder.finish()
+  Console.print("placed in {placed - start}, finished in {Clock.monotonic() - placed}")
+
+  loads = graph.shards.map(shard => shard.edges.size).sorted()
+  Console.print(
+    "{graph.node_count()} nodes, and {loads[0]} to {loads[loads.size - 1]} edges a shard"
+  )
+
+  copies = 1.0 + F64(graph.mirror_count()) / F64(graph.node_count())
+  baseline = random_copies_per_node(edit rng, edges, shard_count)
+  Console.print("{copies.to_fixed(2)} copies a node, against {baseline.to_fixed(2)} at random")
+}
+
+fn main() -> u8 {
+  if Env.args().map(argument => argument.to_int()) is [some(edges), some(shards), some(slack)]
+      and edges > 0
+      and Size.of(edges) is some(edge_count)
+      and ShardCount.of(shards) is some(shard_count)
+      and Size.of(slack) is some(slack_percent) {
+    run(edge_count, shard_count, slack_percent)
+    return 0
+  }
+
+  Log.line("usage: bench EDGES SHARDS SLACK_PERCENT")
+  2
+}
