@@ -1,4 +1,6 @@
 // One finished shard, as plain data that needs nothing from the others.
+import bytes { Bytes }
+import json { Json }
 import ./exchange { ExchangeLists }
 import ./footprint { Replica }
 
@@ -17,6 +19,10 @@ pub data Shard<Node: Owned> {
   mirror_lists: ExchangeLists,
   master_lists: ExchangeLists,
 }
+
+// These let a shard be sent to the machine that will work on it.
+Shard<Node: Owned + Bytes<For>> is Bytes
+Shard<Node: Owned + Json> is Json
 
 // Whether this shard's copy of a node is the master. Any other copy is called a mirror.
 pub fn Shard.is_master(self, local: Size) -> Bool { @masters[local].shard == @index }
