@@ -9,19 +9,45 @@ pub type Directory<Node: Key + Copy + Owned> {
   pub readonly nodes: List<List<Node>>,
   pub readonly footprints: Map<Node, Footprint>,
 }
+  claim @nodes.size < 1 << 32
+  // Each field is the other's inverse.
+  claim every node, footprint in @footprints {
+    every replica in footprint.replicas { is_copy_of(@nodes, replica, node) }
+  }
+  claim every shard, nodes in @nodes {
+    every local, node in nodes {
+      @footprints.get(node) is some(footprint) and footprint.has_replica(shard, local)
+    }
+  }
 
 pub fn Directory.new(shard_count: ShardCount) -> Directory<Node> {
+  claim result.nodes.size == shard_count and result.footprints.is_empty()
+  claim every nodes in result.nodes { nodes.is_empty() }
+
   Directory { nodes: List.filled(shard_count, List<Node>()), footprints: Map() }
 }
 
 // A node that hasn't been seen has no edges and no replicas.
 pub fn Directory.footprint(self, node: Node) -> read Footprint {
+  claim result.degree == @degree(node)
+  claim every replica in result.replicas { is_copy_of(@nodes, replica, node) }
+  claim every shard, nodes in @nodes { result.is_on(shard) == nodes.has(node) }
+
   @footprints.get(node) else nowhere
 }
 
 // Counts one end of an edge, and returns the node's number on the edge's shard. If the node isn't
 // there yet, it gets the next one.
 pub fn Directory.add_endpoint(edit self, node: Node, shard: u32) -> u32 {
+  proved require shard < @nodes.size
+  spec before = (old @nodes)[shard]
+  claim @nodes
+    == (old @nodes).with_item_at(shard, if before.has(node) { before } else { before + [node] })
+  claim result < @nodes[shard].size and @nodes[shard][result] == node
+  claim every other: Node {
+    @degree(other) == (old self).degree(other) + Int(other == node)
+  }
+
   edit footprint = @footprints.get_or_insert(node, Footprint.new())
   footprint.degree += 1
   if footprint.local_on(shard) is some(local) { return local }
@@ -36,4 +62,16 @@ pub fn Directory.add_endpoint(edit self, node: Node, shard: u32) -> u32 {
 pub fn Directory.into_parts(take self) -> (List<List<Node>>, Map<Node, Footprint>) {
   Directory { nodes, footprints } = take self
   (nodes, footprints)
+}
+
+pub spec fn Directory.degree(self, node: Node) -> Int { @footprints.get(node)?.degree else 0 }
+
+pub spec fn is_copy_of<Node: Exact + Equal>(
+  nodes: [List<Node>],
+  replica: Replica,
+  node: Node,
+) -> Bool {
+  replica.shard < nodes.size
+    and replica.local < nodes[replica.shard].size
+    and nodes[replica.shard][replica.local] == node
 }

@@ -49,9 +49,16 @@ pub type Sharder<Node: Key + Copy + Owned> {
   directory: Directory<Node>,
   edges: List<List<Edge>>,
 }
+  claim @loads.counts.size == @edges.size and @directory.nodes.size == @edges.size
+  claim every shard, edges in @edges { @loads.counts[shard] == edges.size }
+  claim every shard, edges in @edges { shards.is_compact(@directory.nodes[shard].size, edges) }
 
 // The capacity is the most edges that one shard may hold.
 pub fn Sharder.new(shard_count: ShardCount, capacity: Size) -> Sharder<Node> {
+  claim result.shard_count() == shard_count and result.capacity() == capacity
+  claim every shard in 0..shard_count { result.edges_on(shard).is_empty() }
+  claim every node: Node { result.degree(node) == 0 }
+
   Sharder {
     loads: Loads.new(shard_count, capacity),
     directory: Directory<Node>.new(shard_count),
@@ -61,6 +68,46 @@ pub fn Sharder.new(shard_count: ShardCount, capacity: Size) -> Sharder<Node> {
 
 // Places an edge. Its direction is kept, and a loop or a repeated edge is an edge like any other.
 pub fn Sharder.add(edit self, source: Node, target: Node) -> ignorable Placement fails Full {
+  spec before = old self
+
+  // An edge is refused only when every shard is full, and then nothing changes.
+  claim fails == every shard in 0..@shard_count() { not before.has_room(shard) }
+  claim if fails { identical(self, before) }
+  claim @shard_count() == before.shard_count() and @capacity() == before.capacity()
+
+  // One shard that had room gains the edge, and no node's number ever changes.
+  claim if succeeds {
+    result.shard < @shard_count() and before.has_room(result.shard)
+  }
+
+  claim if succeeds {
+    every shard in 0..@shard_count() {
+      @edges_on(shard)
+        == before.edges_on(shard) + if shard == result.shard { [result.edge] } else { [] }
+    }
+  }
+
+  claim every shard in 0..@shard_count() { before.nodes_on(shard).is_prefix_of(@nodes_on(shard)) }
+  claim if succeeds {
+    @nodes_on(result.shard).get(result.edge.source) == source
+      and @nodes_on(result.shard).get(result.edge.target) == target
+  }
+
+  // No shard with room would have needed fewer copies, or a copy of a better-connected endpoint.
+  claim if succeeds {
+    every other in 0..@shard_count() {
+      if before.has_room(other) {
+        before.cost(result.shard, source, target) <= before.cost(other, source, target)
+      }
+    }
+  }
+
+  claim if succeeds {
+    every node: Node {
+      @degree(node) == before.degree(node) + Int(node == source) + Int(node == target)
+    }
+  }
+
   if @loads.is_full() {
     fail Full { shard_count: @edges.size, capacity: @loads.capacity }
   }
@@ -80,4 +127,29 @@ pub fn Sharder.add(edit self, source: Node, target: Node) -> ignorable Placement
 pub fn Sharder.finish(take self) -> Partition<Node> {
   Sharder { directory, edges, .. } = take self
   partition.build(directory, edges)
+}
+
+// The claims above are written in these terms, which are never compiled.
+
+pub spec fn Sharder.shard_count(self) -> Int { @edges.size }
+pub spec fn Sharder.capacity(self) -> Int { @loads.capacity }
+pub spec fn Sharder.degree(self, node: Node) -> Int { @directory.degree(node) }
+pub spec fn Sharder.has_room(self, shard: Int) -> Bool { @edges_on(shard).size < @capacity() }
+
+pub spec fn Sharder.edges_on(self, shard: Int) -> [Edge] {
+  if 0 <= shard < @edges.size { @edges[shard] } else { [] }
+}
+
+pub spec fn Sharder.nodes_on(self, shard: Int) -> [Node] {
+  if 0 <= shard < @edges.size { @directory.nodes[shard] } else { [] }
+}
+
+// What putting an edge on a shard would cost, most important first: the number of endpoints that
+// it copies, how poorly connected those are, and how many edges the shard has already.
+pub spec fn Sharder.cost(self, shard: Int, source: Node, target: Node) -> (Int, Int, Int) {
+  copies_source = not @nodes_on(shard).has(source)
+  copies_target = not @nodes_on(shard).has(target)
+  copied_degree = (if copies_source { @degree(source) } else { 0 })
+    + (if copies_target { @degree(target) } else { 0 })
+  (Int(copies_source) + Int(copies_target), -copied_degree, @edges_on(shard).size)
 }

@@ -46,3 +46,7 @@ fn Footprint.place_for(self, shard: u32) -> Size {
 pub spec fn Footprint.is_on(self, shard: Int) -> Bool {
   any replica in @replicas { replica.shard == shard }
 }
+
+pub spec fn Footprint.has_replica(self, shard: Int, local: Int) -> Bool {
+  any replica in @replicas { replica.shard == shard and replica.local == local }
+}

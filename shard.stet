@@ -42,3 +42,13 @@ pub fn Shard.receives(self, phase: Phase) -> read ExchangeLists {
     :spread => @mirror_lists
   }
 }
+
+// The edges use the local numbers below `node_count`, and every one of them.
+pub spec fn is_compact(node_count: Int, edges: [Edge]) -> Bool {
+  (every edge in edges { edge.source < node_count and edge.target < node_count })
+    and every local in 0..node_count { has_edge_at(edges, local) }
+}
+
+pub spec fn has_edge_at(edges: [Edge], local: Int) -> Bool {
+  any edge in edges { edge.source == local or edge.target == local }
+}
