@@ -125,6 +125,13 @@ pub fn Sharder.add(edit self, source: Node, target: Node) -> ignorable Placement
 
 // Ends the stream, and picks every node's master.
 pub fn Sharder.finish(take self) -> Partition<Node> {
+  claim result.shards.size == (old self).shard_count()
+  claim every index, shard in result.shards {
+    shard.nodes == (old self).nodes_on(index) and shard.edges == (old self).edges_on(index)
+  }
+
+  claim every shard in result.shards { shard.edges.size <= (old self).capacity() }
+
   Sharder { directory, edges, .. } = take self
   partition.build(directory, edges)
 }

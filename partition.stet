@@ -3,24 +3,75 @@ import ./directory { Directory }
 import ./exchange { list_masters, list_mirrors }
 import ./footprint { Footprint, Replica }
 import ./masters { choose_masters }
-import ./shard { Edge, Shard }
+import ./shard { Edge, Shard, has_edge_at, is_compact }
 
 pub type Partition<Node: Key + Copy + Owned> {
   pub readonly shards: List<Shard<Node>>,
   footprints: Map<Node, Footprint>,
 }
+  claim every index, shard in @shards {
+    shard.index == index and shard.masters.size == shard.nodes.size
+  }
+  // A shard has just the nodes that its edges touch, once each.
+  claim every shard in @shards { is_compact(shard.nodes.size, shard.edges) }
+  claim every shard in @shards {
+    every later, node in shard.nodes {
+      every earlier in 0..later { shard.nodes[earlier] != node }
+    }
+  }
+  // Each copy of a node names a copy of that node as its master, and they all name the same one.
+  claim every shard in @shards {
+    every local, node in shard.nodes { @node_at(shard.masters[local]) == node }
+  }
+  claim every _, footprint in @footprints {
+    every replica in footprint.replicas {
+      @master_named_by(replica) == @master_named_by(footprint.replicas[0])
+    }
+  }
+  // The footprints list every copy of a node, and nothing else.
+  claim every node, footprint in @footprints {
+    every replica in footprint.replicas { @node_at(replica) == node }
+  }
+  claim every index, shard in @shards {
+    every local, node in shard.nodes {
+      @footprints.get(node) is some(footprint) and footprint.has_replica(index, local)
+    }
+  }
 
 pub fn build<Node: Key + Copy + Owned>(
   take directory: Directory<Node>,
   take edges: List<List<Edge>>,
 ) -> Partition<Node> {
+  proved require edges.size == directory.nodes.size
+  proved require every index, nodes in directory.nodes { is_compact(nodes.size, edges[index]) }
+  claim result.shards.size == old edges.size
+  claim every index, shard in result.shards {
+    shard.nodes == (old directory).nodes[index] and shard.edges == (old edges)[index]
+  }
+
   var masters = choose_masters(directory)
   var mirror_lists = List.filled_by(masters.size, index => list_mirrors(u32(index), masters[index]))
   var master_lists = list_masters(mirror_lists, masters)
 
   var shards = List<Shard<Node>>()
+  spec all_nodes = directory.nodes
+  spec all_masters = masters
   (node_lists, footprints) = directory.into_parts()
   for index, nodes in take node_lists {
+    invariant shards.size == index
+      and edges.size == all_nodes.size
+      and masters.size == all_nodes.size
+    invariant every later in index..all_nodes.size {
+      edges[later] == (old edges)[later] and masters[later] == all_masters[later]
+    }
+
+    invariant every at, shard in shards {
+      shard.index == at
+        and shard.nodes == all_nodes[at]
+        and shard.edges == (old edges)[at]
+        and shard.masters == all_masters[at]
+    }
+
     shards.push(Shard {
       index: u32(index),
       nodes,
@@ -49,6 +100,32 @@ pub fn Partition.replicas_of(self, node: Node) -> [Replica] {
 
 // Returns none for a node that's on no edge.
 pub fn Partition.master_of(self, node: Node) -> Replica? {
+  claim (result is not none) == any shard in @shards { shard.nodes.has(node) }
+
+  // The master is a copy of the node, on a shard that holds one of its edges.
+  claim if result is some(master) {
+    @node_at(master) == node and has_edge_at(@shards[master.shard].edges, master.local)
+  }
+
+  // Every copy knows where it is, and it's the only one that takes itself for the master.
+  claim every shard in @shards {
+    every local in 0..shard.nodes.size {
+      if shard.nodes[local] == node {
+        result is some(master)
+          and shard.masters[local] == master
+          and shard.is_master(local) == (master.shard == shard.index and master.local == local)
+      }
+    }
+  }
+
   replica = try @replicas_of(node).first()
   @shards[replica.shard].masters[replica.local]
+}
+
+pub spec fn Partition.node_at(self, replica: Replica) -> Node? {
+  try (try @shards.get(replica.shard)).nodes.get(replica.local)
+}
+
+spec fn Partition.master_named_by(self, replica: Replica) -> Replica? {
+  try (try @shards.get(replica.shard)).masters.get(replica.local)
 }
