@@ -7,8 +7,12 @@ pub type ExchangeLists = Map<u32, List<u32>>
 
 // Lists one shard's mirrors, by the shard that has their master.
 pub fn list_mirrors(shard: u32, masters: [Replica]) -> ExchangeLists {
+  claim lists_mirrors(result, shard, masters)
+
   var lists = ExchangeLists()
   for local, master in masters {
+    invariant lists_mirrors(lists, shard, masters[..local])
+
     if master.shard != shard { lists.get_or_insert(master.shard, []).push(u32(local)) }
   }
 
@@ -21,12 +25,104 @@ pub fn list_masters(
   mirror_lists: [ExchangeLists],
   masters: [List<Replica>],
 ) -> List<ExchangeLists> {
-  var lists = List.filled(masters.size, ExchangeLists())
-  for shard, mirrors in mirror_lists {
-    for peer, locals in mirrors {
-      lists[peer][u32(shard)] = locals.map(local => masters[shard][local].local)
+  proved require mirror_lists.size == masters.size < 1 << 32
+  claim result.size == masters.size
+  claim every lists in result {
+    every shard, _ in lists { shard < masters.size }
+  }
+
+  claim every shard, mirrors in mirror_lists {
+    every peer, lists in result {
+      correspond(mirrors, u32(peer), lists, u32(shard), masters[shard])
     }
   }
 
+  var lists = List.filled(masters.size, ExchangeLists())
+  for shard, mirrors in mirror_lists {
+    invariant lists.size == masters.size
+    invariant every list in lists {
+      every done, _ in list { done < shard }
+    }
+
+    invariant every done in 0..shard {
+      every peer, list in lists {
+        correspond(mirror_lists[done], u32(peer), list, u32(done), masters[done])
+      }
+    }
+
+    add_master_lists(edit lists, u32(shard), mirrors, masters[shard])
+  }
+
   lists
+}
+
+// Gives each peer its end of one shard's lists.
+fn add_master_lists(
+  edit lists: List<ExchangeLists>,
+  shard: u32,
+  mirrors: ExchangeLists,
+  masters: [Replica],
+) {
+  proved require lists.size < 1 << 32 and every list in lists { not list.has(shard) }
+  claim lists.size == old lists.size
+  claim every peer, list in lists { correspond(mirrors, u32(peer), list, shard, masters) }
+  claim every peer, list in lists {
+    every other: u32 {
+      other == shard or list.get(other) == (old lists)[peer].get(other)
+    }
+  }
+
+  for peer, locals in mirrors {
+    invariant lists.size == old lists.size
+    invariant every at, list in lists {
+      if _rest.has(u32(at)) {
+        not list.has(shard)
+      } else {
+        correspond(mirrors, u32(at), list, shard, masters)
+      }
+    }
+
+    invariant every at, list in lists {
+      every other: u32 {
+        other == shard or list.get(other) == (old lists)[at].get(other)
+      }
+    }
+
+    lists[peer][shard] = locals.map(local => masters[local].local)
+  }
+}
+
+// The lists have every mirror, once, under its master's shard, and nothing else.
+pub spec fn lists_mirrors(lists: ExchangeLists, shard: Int, masters: [Replica]) -> Bool {
+  (every peer, locals in lists {
+    peer != shard
+      and not locals.is_empty()
+      and is_ascending(locals)
+      and every local in locals { local < masters.size and masters[local].shard == peer }
+  })
+    and every local, master in masters {
+      master.shard == shard
+        or (lists.get(master.shard) is some(locals) and any listed in locals { listed == local })
+    }
+}
+
+spec fn is_ascending(locals: [u32]) -> Bool {
+  every later in 0..locals.size {
+    every earlier in 0..later { locals[earlier] < locals[later] }
+  }
+}
+
+// Either both ends have no list, or each mirror's master is at the same place in the other's.
+pub spec fn correspond(
+  mirror_lists: ExchangeLists,
+  peer: u32,
+  master_lists: ExchangeLists,
+  shard: u32,
+  masters: [Replica],
+) -> Bool {
+  mirrors = mirror_lists.get(peer) else return not master_lists.has(shard)
+  locals = master_lists.get(shard) else return false
+  locals.size == mirrors.size and every at, mirror in mirrors {
+    mirror < masters.size and locals[at] == masters[mirror].local
+  }
 }

@@ -1,9 +1,9 @@
 // The finished shards of a graph.
 import ./directory { Directory }
-import ./exchange { list_masters, list_mirrors }
+import ./exchange { correspond, list_masters, list_mirrors, lists_mirrors }
 import ./footprint { Footprint, Replica }
 import ./masters { choose_masters }
-import ./shard { Edge, Shard, has_edge_at, is_compact }
+import ./shard { Edge, Shard, has_edge_at, is_compact, lists_match }
 
 pub type Partition<Node: Key + Copy + Owned> {
   pub readonly shards: List<Shard<Node>>,
@@ -27,6 +27,21 @@ pub type Partition<Node: Key + Copy + Owned> {
     every replica in footprint.replicas {
       @master_named_by(replica) == @master_named_by(footprint.replicas[0])
     }
+  }
+  // What one shard sends is what the other receives, in order, and no shard waits in vain.
+  claim every sender in @shards {
+    every receiver in @shards { lists_match(sender, receiver, :gather) }
+  }
+  claim every sender in @shards {
+    every receiver in @shards { lists_match(sender, receiver, :spread) }
+  }
+  claim every shard in @shards {
+    (every peer, _ in shard.mirror_lists { peer < @shards.size })
+      and every peer, _ in shard.master_lists { peer < @shards.size }
+  }
+  // A gather sends every mirror's value once, to its master's shard, and sends nothing else.
+  claim every shard in @shards {
+    lists_mirrors(shard.sends(:gather), shard.index, shard.masters)
   }
   // The footprints list every copy of a node, and nothing else.
   claim every node, footprint in @footprints {
@@ -56,13 +71,20 @@ pub fn build<Node: Key + Copy + Owned>(
   var shards = List<Shard<Node>>()
   spec all_nodes = directory.nodes
   spec all_masters = masters
+  spec all_mirror_lists = mirror_lists
+  spec all_master_lists = master_lists
   (node_lists, footprints) = directory.into_parts()
   for index, nodes in take node_lists {
     invariant shards.size == index
       and edges.size == all_nodes.size
       and masters.size == all_nodes.size
+      and mirror_lists.size == all_nodes.size
+      and master_lists.size == all_nodes.size
     invariant every later in index..all_nodes.size {
-      edges[later] == (old edges)[later] and masters[later] == all_masters[later]
+      edges[later] == (old edges)[later]
+        and masters[later] == all_masters[later]
+        and identical(mirror_lists[later], all_mirror_lists[later])
+        and identical(master_lists[later], all_master_lists[later])
     }
 
     invariant every at, shard in shards {
@@ -70,6 +92,8 @@ pub fn build<Node: Key + Copy + Owned>(
         and shard.nodes == all_nodes[at]
         and shard.edges == (old edges)[at]
         and shard.masters == all_masters[at]
+        and identical(shard.mirror_lists, all_mirror_lists[at])
+        and identical(shard.master_lists, all_master_lists[at])
     }
 
     shards.push(Shard {
@@ -80,6 +104,14 @@ pub fn build<Node: Key + Copy + Owned>(
       mirror_lists: replace(edit mirror_lists[index], Map()),
       master_lists: replace(edit master_lists[index], Map()),
     })
+  }
+
+  prove every sender in shards {
+    every receiver in shards {
+      lists_match(sender, receiver, :gather) and lists_match(receiver, sender, :spread)
+    }
+  } by {
+    translated_lists_match(sender, receiver)
   }
 
   Partition { shards, footprints }
@@ -128,4 +160,21 @@ pub spec fn Partition.node_at(self, replica: Replica) -> Node? {
 
 spec fn Partition.master_named_by(self, replica: Replica) -> Replica? {
   try (try @shards.get(replica.shard)).masters.get(replica.local)
+}
+
+// Lists that were translated through the masters' local numbers name the same nodes.
+proof fn translated_lists_match<Node: Key + Copy + Owned>(
+  mirroring: Shard<Node>,
+  owning: Shard<Node>,
+) {
+  require mirroring.masters.size == mirroring.nodes.size
+  require lists_mirrors(mirroring.mirror_lists, mirroring.index, mirroring.masters)
+  require correspond(
+    mirroring.mirror_lists, owning.index, owning.master_lists, mirroring.index, mirroring.masters,
+  )
+  require every local, master in mirroring.masters {
+    if master.shard == owning.index { owning.nodes.get(master.local) == mirroring.nodes[local] }
+  }
+
+  claim lists_match(mirroring, owning, :gather) and lists_match(owning, mirroring, :spread)
 }

@@ -52,3 +52,19 @@ pub spec fn is_compact(node_count: Int, edges: [Edge]) -> Bool {
 pub spec fn has_edge_at(edges: [Edge], local: Int) -> Bool {
   any edge in edges { edge.source == local or edge.target == local }
 }
+
+// Either neither shard has a list for the other, or the two name the same nodes in the same order.
+pub spec fn lists_match<Node: Owned + Equal>(
+  sender: Shard<Node>,
+  receiver: Shard<Node>,
+  phase: Phase,
+) -> Bool {
+  sent = sender.sends(phase).get(receiver.index)
+    else return not receiver.receives(phase).has(sender.index)
+  received = receiver.receives(phase).get(sender.index) else return false
+  sent.size == received.size and every at in 0..sent.size {
+    sent[at] < sender.nodes.size
+      and received[at] < receiver.nodes.size
+      and sender.nodes[sent[at]] == receiver.nodes[received[at]]
+  }
+}
