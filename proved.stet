@@ -1,0 +1,54 @@
+// This file is only here for its proofs, which follow a whole stream from `new` to `finish`. It has
+// no "pub module" line, so the package's users can't import it.
+import ./edgeshard { Partition, ShardCount, Sharder }
+
+pub data NamedEdge { source: Text, target: Text }
+
+// Returns the shards, and the edges that each was reported to have taken.
+pub fn shard_stream(
+  shard_count: ShardCount,
+  capacity: Size,
+  stream: [NamedEdge],
+) -> (Partition<Text>, List<List<NamedEdge>>) {
+  // Any stream that fits is accepted.
+  claim succeeds == (stream.size <= shard_count * capacity)
+
+  // The shards hold each edge as many times as the stream did, and no other edges.
+  claim if succeeds {
+    every edge: NamedEdge {
+      result.1.sum(edges => edges.count_of(edge)) == stream.count_of(edge)
+    }
+  }
+
+  claim if succeeds {
+    result.0.shards.size == result.1.size and every index, shard in result.0.shards {
+      shard.edges.size <= capacity and spells(shard.nodes, shard.edges, result.1[index])
+    }
+  }
+
+  var sharder = Sharder<Text>.new(shard_count, capacity)
+  var placed = List.filled(shard_count, List<NamedEdge>())
+  for at, edge in stream {
+    invariant sharder.shard_count() == shard_count and sharder.capacity() == capacity
+    invariant placed.size == shard_count and placed.sum(edges => edges.size) == at
+    invariant every edges in placed { edges.size <= capacity }
+    invariant every other: NamedEdge {
+      placed.sum(edges => edges.count_of(other)) == stream[..at].count_of(other)
+    }
+
+    invariant every shard, edges in placed {
+      spells(sharder.nodes_on(shard), sharder.edges_on(shard), edges)
+    }
+
+    placed[sharder.add(edge.source, edge.target).shard].push(edge)
+  }
+
+  (sharder.finish(), placed)
+}
+
+// Whether a local graph's edges, with their numbers turned back into nodes, are just these.
+spec fn spells(nodes: [Text], edges: [edgeshard.Edge], named: [NamedEdge]) -> Bool {
+  edges.size == named.size and every at, edge in edges {
+    nodes.get(edge.source) == named[at].source and nodes.get(edge.target) == named[at].target
+  }
+}
