@@ -43,6 +43,10 @@ pub type Partition<Node: Key + Copy + Owned> {
   claim every shard in @shards {
     lists_mirrors(shard.sends(:gather), shard.index, shard.masters)
   }
+  // A spread brings every mirror one value, from there.
+  claim every shard in @shards {
+    lists_mirrors(shard.receives(:spread), shard.index, shard.masters)
+  }
   // The footprints list every copy of a node, and nothing else.
   claim every node, footprint in @footprints {
     every replica in footprint.replicas { @node_at(replica) == node }
@@ -126,6 +130,8 @@ pub fn Partition.mirror_count(self) -> Size {
 
 // Returns every copy of a node, in order of their shards. A node that's on no edge has none.
 pub fn Partition.replicas_of(self, node: Node) -> [Replica] {
+  claim every replica: Replica { result.has(replica) == (@node_at(replica) == node) }
+
   footprint = @footprints.get(node) else return []
   footprint.replicas
 }
