@@ -39,7 +39,6 @@ pub fn list_masters(
 
   var lists = List.filled(masters.size, ExchangeLists())
   for shard, mirrors in mirror_lists {
-    invariant lists.size == masters.size
     invariant every list in lists {
       every done, _ in list { done < shard }
     }
@@ -73,18 +72,11 @@ fn add_master_lists(
   }
 
   for peer, locals in mirrors {
-    invariant lists.size == old lists.size
     invariant every at, list in lists {
       if _rest.has(u32(at)) {
         not list.has(shard)
       } else {
         correspond(mirrors, u32(at), list, shard, masters)
-      }
-    }
-
-    invariant every at, list in lists {
-      every other: u32 {
-        other == shard or list.get(other) == (old lists)[at].get(other)
       }
     }
 

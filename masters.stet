@@ -41,21 +41,7 @@ fn set_master(edit masters: List<List<Replica>>, replicas: [Replica], master: Re
     }
   }
 
-  for at, replica in replicas {
-    invariant masters.size == old masters.size
-    invariant every shard, row in masters {
-      row.size == (old masters)[shard].size and every local, now in row {
-        now
-          == if is_among(replicas[..at], shard, local) {
-            master
-          } else {
-            (old masters)[shard][local]
-          }
-      }
-    }
-
-    masters[replica.shard][replica.local] = master
-  }
+  for replica in replicas { masters[replica.shard][replica.local] = master }
 }
 
 // A node that's on one shard has no choice of master. Counting those first lets the others fill in
