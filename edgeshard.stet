@@ -31,7 +31,7 @@ Full is Shown {
 }
 
 // Returns the least capacity that fits this many edges, with a percentage to spare. Less slack
-// makes the shards more even, and more of it saves copies near the end of the stream.
+// makes the shards more even, and more of it lets an edge join its endpoints more often.
 pub fn capacity_for(edge_count: Size, shard_count: ShardCount, slack_percent: Size = 0) -> Size {
   claim result * shard_count >= edge_count
   claim if slack_percent == 0 { (result - 1) * shard_count < edge_count }

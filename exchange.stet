@@ -7,11 +7,11 @@ pub type ExchangeLists = Map<u32, List<u32>>
 
 // Lists one shard's mirrors, by the shard that has their master.
 pub fn list_mirrors(shard: u32, masters: [Replica]) -> ExchangeLists {
-  claim lists_mirrors(result, shard, masters)
+  claim are_mirror_lists(result, shard, masters)
 
   var lists = ExchangeLists()
   for local, master in masters {
-    invariant lists_mirrors(lists, shard, masters[..local])
+    invariant are_mirror_lists(lists, shard, masters[..local])
 
     if master.shard != shard { lists.get_or_insert(master.shard, []).push(u32(local)) }
   }
@@ -85,7 +85,7 @@ fn add_master_lists(
 }
 
 // The lists have every mirror, once, under its master's shard, and nothing else.
-pub spec fn lists_mirrors(lists: ExchangeLists, shard: Int, masters: [Replica]) -> Bool {
+pub spec fn are_mirror_lists(lists: ExchangeLists, shard: Int, masters: [Replica]) -> Bool {
   (every peer, locals in lists {
     peer != shard
       and not locals.is_empty()

@@ -1,6 +1,6 @@
 // The finished shards of a graph.
 import ./directory { Directory }
-import ./exchange { correspond, list_masters, list_mirrors, lists_mirrors }
+import ./exchange { correspond, list_masters, list_mirrors, are_mirror_lists }
 import ./footprint { Footprint, Replica }
 import ./masters { choose_masters }
 import ./shard { Edge, Shard, has_edge_at, is_compact, lists_match }
@@ -41,11 +41,11 @@ pub type Partition<Node: Key + Copy + Owned> {
   }
   // A gather sends every mirror's value once, to its master's shard, and sends nothing else.
   claim every shard in @shards {
-    lists_mirrors(shard.sends(:gather), shard.index, shard.masters)
+    are_mirror_lists(shard.sends(:gather), shard.index, shard.masters)
   }
   // A spread brings every mirror one value, from there.
   claim every shard in @shards {
-    lists_mirrors(shard.receives(:spread), shard.index, shard.masters)
+    are_mirror_lists(shard.receives(:spread), shard.index, shard.masters)
   }
   // The footprints list every copy of a node, and nothing else.
   claim every node, footprint in @footprints {
@@ -174,7 +174,7 @@ proof fn translated_lists_match<Node: Key + Copy + Owned>(
   owning: Shard<Node>,
 ) {
   require mirroring.masters.size == mirroring.nodes.size
-  require lists_mirrors(mirroring.mirror_lists, mirroring.index, mirroring.masters)
+  require are_mirror_lists(mirroring.mirror_lists, mirroring.index, mirroring.masters)
   require correspond(
     mirroring.mirror_lists, owning.index, owning.master_lists, mirroring.index, mirroring.masters,
   )

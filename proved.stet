@@ -52,3 +52,8 @@ spec fn spells(nodes: [Text], edges: [edgeshard.Edge], named: [NamedEdge]) -> Bo
     nodes.get(edge.source) == named[at].source and nodes.get(edge.target) == named[at].target
   }
 }
+
+// A generic function is only proved for the types that it's called with.
+pub fn find_master(graph: Partition<Text>, node: Text) -> edgeshard.Replica? {
+  graph.master_of(node)
+}
