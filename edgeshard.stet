@@ -11,6 +11,7 @@ import ./placement
 import ./shard as shards
 
 pub type ShardCount = loads.ShardCount
+pub type Lead = loads.Lead
 pub type Edge = shards.Edge
 pub type Replica = footprint.Replica
 pub type Phase = shards.Phase
@@ -53,14 +54,21 @@ pub type Sharder<Node: Key + Copy + Owned> {
   claim every shard, edges in @edges { @loads.counts[shard] == edges.size }
   claim every shard, edges in @edges { shards.is_compact(@directory.nodes[shard].size, edges) }
 
-// The capacity is the most edges that one shard may hold.
-pub fn Sharder.new(shard_count: ShardCount, capacity: Size) -> Sharder<Node> {
+// The capacity is the most edges that one shard may hold. With a `max_lead`, a shard that's that
+// many edges ahead of the emptiest has no room until the others catch up. That keeps shards even
+// however long the stream is, and spreads hubs out before their first shards have filled.
+pub fn Sharder.new(
+  shard_count: ShardCount,
+  capacity: Size,
+  max_lead: Lead = loads.any_lead,
+) -> Sharder<Node> {
   claim result.shard_count() == shard_count and result.capacity() == capacity
+  claim result.max_lead() == max_lead
   claim every shard in 0..shard_count { result.edges_on(shard).is_empty() }
   claim every node: Node { result.degree(node) == 0 }
 
   Sharder {
-    loads: Loads.new(shard_count, capacity),
+    loads: Loads.new(shard_count, capacity, max_lead),
     directory: Directory<Node>.new(shard_count),
     edges: List.filled(shard_count, List<Edge>()),
   }
@@ -71,9 +79,10 @@ pub fn Sharder.add(edit self, source: Node, target: Node) -> ignorable Placement
   spec before = old self
 
   // An edge is refused only when every shard is full, and then nothing changes.
-  claim fails == every shard in 0..@shard_count() { not before.has_room(shard) }
+  claim fails == every shard in 0..@shard_count() { before.edges_on(shard).size == @capacity() }
   claim if fails { identical(self, before) }
   claim @shard_count() == before.shard_count() and @capacity() == before.capacity()
+  claim @max_lead() == before.max_lead()
 
   // One shard that had room gains the edge, and no node's number ever changes.
   claim if succeeds {
@@ -131,6 +140,9 @@ pub fn Sharder.finish(take self) -> Partition<Node> {
   }
 
   claim every shard in result.shards { shard.edges.size <= (old self).capacity() }
+  claim every shard in result.shards {
+    every other in result.shards { shard.edges.size - other.edges.size <= (old self).max_lead() }
+  }
 
   Sharder { directory, edges, .. } = take self
   partition.build(directory, edges)
@@ -140,8 +152,14 @@ pub fn Sharder.finish(take self) -> Partition<Node> {
 
 pub spec fn Sharder.shard_count(self) -> Int { @edges.size }
 pub spec fn Sharder.capacity(self) -> Int { @loads.capacity }
+pub spec fn Sharder.max_lead(self) -> Int { @loads.max_lead }
 pub spec fn Sharder.degree(self, node: Node) -> Int { @directory.degree(node) }
-pub spec fn Sharder.has_room(self, shard: Int) -> Bool { @edges_on(shard).size < @capacity() }
+
+pub spec fn Sharder.has_room(self, shard: Int) -> Bool {
+  load = @edges_on(shard).size
+  load < @capacity()
+    and every other in 0..@shard_count() { load - @edges_on(other).size < @max_lead() }
+}
 
 pub spec fn Sharder.edges_on(self, shard: Int) -> [Edge] {
   if 0 <= shard < @edges.size { @edges[shard] } else { [] }

@@ -1,5 +1,5 @@
 // Chooses the shard for an edge. The rule follows HDRF ("high-degree replicated first", Petroni and
-// others, 2015), but never trades an extra copy for balance, since the capacity sees to that.
+// others, 2015), but has no score for balance. That's left to which shards have room.
 import ./footprint { Footprint }
 import ./loads { Loads }
 
@@ -10,7 +10,7 @@ pub fn choose_shard(loads: Loads, source: Footprint, target: Footprint) -> u32 {
   proved require is_within(source, loads) and is_within(target, loads)
   claim result < loads.counts.size and loads.has_room(result)
   claim every other in 0..loads.counts.size {
-    if loads.counts[other] < loads.capacity {
+    if loads.has_room(u32(other)) {
       fit(source, target, other) < fit(source, target, result)
         or (fit(source, target, other) == fit(source, target, result)
           and loads.is_no_heavier(result, other))

@@ -1,6 +1,6 @@
 // This file is only here for its proofs, which follow a whole stream from `new` to `finish`. It has
 // no "pub module" line, so the package's users can't import it.
-import ./edgeshard { Partition, ShardCount, Sharder }
+import ./edgeshard { Lead, Partition, ShardCount, Sharder }
 
 pub data NamedEdge { source: Text, target: Text }
 
@@ -8,6 +8,7 @@ pub data NamedEdge { source: Text, target: Text }
 pub fn shard_stream(
   shard_count: ShardCount,
   capacity: Size,
+  max_lead: Lead,
   stream: [NamedEdge],
 ) -> (Partition<Text>, List<List<NamedEdge>>) {
   // Any stream that fits is accepted.
@@ -26,7 +27,7 @@ pub fn shard_stream(
     }
   }
 
-  var sharder = Sharder<Text>.new(shard_count, capacity)
+  var sharder = Sharder<Text>.new(shard_count, capacity, max_lead)
   var placed = List.filled(shard_count, List<NamedEdge>())
   for at, edge in stream {
     invariant sharder.shard_count() == shard_count and sharder.capacity() == capacity

@@ -1,0 +1,37 @@
+// The rules would hold for a poor partition too, so these check that hubs get a good one.
+import edgeshard { Lead, Partition, Sharder, capacity_for }
+import random
+
+test "a star is split evenly by copying nothing but its hub" {
+  var sharder = Sharder<Int>.new(100, capacity_for(20_000, 100))
+  for leaf in 1..=20_000 { sharder.add(0, leaf) }
+
+  graph = sharder.finish()
+  expect graph.shards.all(shard => shard.edges.size == 200)
+  expect graph.replicas_of(0).size == 100 and graph.mirror_count() == 99
+}
+
+// 2,000 followers each follow all of 4 hubs, in a random order, on 8 shards.
+fn shard_followers(max_lead: Lead) -> Partition<Int> {
+  var rng = random.new(each(0..3))
+  var edges = List.filled_by(8000, at => (at % 4, 4 + at / 4))
+  rng.shuffle(edit edges)
+
+  var sharder = Sharder<Int>.new(8, capacity_for(edges.size, 8, slack_percent: 5), max_lead)
+  for (hub, follower) in edges { sharder.add(hub, follower) }
+  sharder.finish()
+}
+
+test "a small lead spreads the hubs out early, so that hardly any follower is copied" {
+  expect shard_followers(max_lead: 50).mirror_count() < 100
+}
+
+test "with no limit on the lead, followers are stranded on the shards that fill first" {
+  expect shard_followers(max_lead: Int.max_value()).mirror_count() > 1000
+}
+
+test "a lead keeps shards even when the capacity is far too large" {
+  var sharder = Sharder<Int>.new(4, 1_000_000, max_lead: 10)
+  for step in 0..95 { sharder.add(step, step + 1) }
+  expect sharder.finish().shards.map(shard => shard.edges.size) == [25, 20, 30, 20]
+}
