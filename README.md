@@ -76,6 +76,7 @@ The proofs are checked for nodes that are Int or Text. They cover calls that ret
 - Every edge that's accepted is in exactly one shard, between the same nodes, and shards have no other edges.
 - No shard exceeds its capacity, or is more than `max_lead` ahead of another. An edge is refused only when every shard is at capacity, and then nothing changes.
 - Of the shards with room, an edge goes to one that needs the fewest new copies. Of those, it goes to one that copies the endpoint with more edges so far, and then to the emptiest.
+- With no `max_lead`, every shard that's under its capacity has room, so nothing else keeps an edge from its endpoints.
 - A shard numbers just the nodes that its edges touch, once each, with no gaps.
 - Every node has exactly one master, on a shard that holds one of its edges, and all of its copies know which it is.
 - What one shard lists to send is exactly what the other lists to receive, in order, in both phases.

@@ -84,3 +84,9 @@ test "a path fills one shard after another, so only the capacity keeps them even
   loose = sharded(4, capacity_for(100, 4, slack_percent: 20), path)
   expect loose.shards.map(shard => shard.edges.size) == [30, 30, 30, 10]
 }
+
+test "with no max_lead, a shard gets as far ahead as its capacity allows" {
+  var sharder = Sharder<Int>.new(3, 100_000)
+  for step in 0..100_000 { expect sharder.add(step, step + 1).shard == 0 }
+  expect sharder.add(100_000, 100_001).shard == 1
+}

@@ -54,6 +54,47 @@ spec fn spells(nodes: [Text], edges: [edgeshard.Edge], named: [NamedEdge]) -> Bo
   }
 }
 
+// Places one more edge after any stream, as a caller does who gives no `max_lead`. Returns the
+// sharder as it was before that edge, and the edge's shard.
+pub fn place_without_lead(
+  shard_count: ShardCount,
+  capacity: Size,
+  earlier: [NamedEdge],
+  edge: NamedEdge,
+) -> (Sharder<Text>, u32) {
+  // Any shard that's under its capacity has room, however far ahead of the others it is.
+  claim if succeeds {
+    every shard in 0..shard_count {
+      result.0.has_room(shard) == (result.0.edges_on(shard).size < capacity)
+    }
+  }
+
+  // So only the capacity can keep an edge from its endpoints, or make it copy more of them.
+  claim if succeeds {
+    every other in 0..shard_count {
+      if result.0.edges_on(other).size < capacity {
+        endpoints_among(result.0.nodes_on(result.1), edge)
+          >= endpoints_among(result.0.nodes_on(other), edge)
+      }
+    }
+  }
+
+  var sharder = Sharder<Text>.new(shard_count, capacity)
+  for past in earlier {
+    invariant sharder.shard_count() == shard_count and sharder.capacity() == capacity
+    invariant sharder.max_lead() >= capacity
+
+    sharder.add(past.source, past.target)
+  }
+
+  before = copy sharder
+  (before, sharder.add(edge.source, edge.target).shard)
+}
+
+spec fn endpoints_among(nodes: [Text], edge: NamedEdge) -> Int {
+  Int(nodes.has(edge.source)) + Int(nodes.has(edge.target))
+}
+
 // A generic function is only proved for the types that it's called with.
 pub fn find_master(graph: Partition<Text>, node: Text) -> edgeshard.Replica? {
   graph.master_of(node)
