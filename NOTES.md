@@ -16,6 +16,7 @@
 
 ## Other rules
 - If several shards suit an edge equally and have as many edges, it goes to the one with the lowest number. Masters break ties the same way, so the same stream always gives the same partition.
+- A copied node's master goes to whichever of its shards has the fewest masters so far. Nodes that are on one shard are counted first, and the rest are taken in the order that they arrived.
 - A loop adds 2 to its node's degree, and each repeat of an edge counts again.
 - A shard's exchange lists aren't sorted by peer. Within a list, nodes are in the order of the mirrors' local numbers.
 - `capacity_for` never returns more than the number of edges, whatever the slack.

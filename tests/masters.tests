@@ -1,0 +1,58 @@
+// The rules allow any copy to be the master, so these check that the masters are spread evenly.
+import edgeshard { Partition, Sharder, capacity_for }
+import random
+
+type Name = Int where 0 <= it < 12
+type Few = Int where 1 <= it <= 7
+
+fn sharded(shard_count: Int, edges: [(Int, Int)]) -> Partition<Int> {
+  var sharder = Sharder<Int>.new(shard_count, capacity_for(edges.size, shard_count))
+  for (source, target) in edges { sharder.add(source, target) }
+  sharder.finish()
+}
+
+// Nodes that have no choice go first, and then the rest in the order that they arrived. Each takes
+// the first of its shards that has the fewest masters.
+fn check_against_model(shard_count: Int, edges: [(Int, Int)]) {
+  graph = sharded(shard_count, edges)
+
+  var nodes = List<Int>()
+  for (source, target) in edges {
+    _ = nodes.push_unique(source)
+    _ = nodes.push_unique(target)
+  }
+
+  var chosen = List<u32>()
+  for node in nodes.sorted_by(node => homes(graph, node).size > 1) {
+    home = homes(graph, node).min_by(shard => (chosen.count(other => other == shard), shard))
+      else panic("each node is on a shard")
+    expect graph.master_of(node)?.shard == home
+    chosen.push(home)
+  }
+}
+
+fn homes(graph: Partition<Int>, node: Int) -> List<u32> {
+  graph.shards.filter(shard => shard.nodes.has(node)).map(shard => shard.index)
+}
+
+test "the masters of small graphs match the model" (count: Few, edges: List<(Name, Name)>) {
+  check_against_model(count, edges.map(((source, target)) => (Int(source), Int(target))))
+}
+
+test "the masters of a graph with hubs match the model" {
+  var rng = random.new(each(0..3))
+  edges = List.filled_by(1500, _ => (rng.below(1 + rng.below(20)), rng.below(300)))
+  check_against_model(each(3, 17, 300), edges)
+}
+
+test "shards that have the same nodes get equal shares of the masters" {
+  // Each lap of the ring fills one shard.
+  shard_count = each(2, 5, 70)
+  ring_size = 3 * shard_count
+  laps = List.filled_by(shard_count * ring_size, at => (at % ring_size, (at + 1) % ring_size))
+
+  for shard in sharded(shard_count, laps).shards {
+    expect shard.nodes.size == ring_size
+    expect shard.masters.count(master => master.shard == shard.index) == 3
+  }
+}
