@@ -79,6 +79,7 @@ The proofs are checked for nodes that are Int or Text. They cover calls that ret
 - With no `max_lead`, every shard that's under its capacity has room, so nothing else keeps an edge from its endpoints.
 - A shard numbers just the nodes that its edges touch, once each, with no gaps.
 - Every node has exactly one master, on a shard that holds one of its edges, and all of its copies know which it is.
+- Taking the nodes one at a time, each copied node's master goes to the first of its shards that has the fewest masters so far. Nodes that are on just one shard count from the start.
 - What one shard lists to send is exactly what the other lists to receive, in order, in both phases.
 - Each mirror is listed once to send in a gather and once to receive in a spread, with its master's shard, and nothing else is.
 - `capacity_for` leaves room for all of the edges.

@@ -1,12 +1,13 @@
 // Picks the master copy of every node.
 import ./directory { Directory, is_copy_of }
-import ./footprint { Replica }
+import ./footprint { Footprint, Replica }
 
 // Returns the master of each node on each shard, laid out as `directory.nodes` is. Any copy would
 // cost the same number of messages, so each node's master goes to the shard that has fewest so far.
 pub fn choose_masters<Node: Key + Copy + Owned>(directory: Directory<Node>) -> List<List<Replica>> {
   claim are_copies(directory.nodes, result)
   claim every _, footprint in directory.footprints { agree(footprint.replicas, result) }
+  claim are_spread(directory.footprints.values(), result)
 
   var masters = List.filled_by(directory.nodes.size, shard => {
     List.filled_by(directory.nodes[shard].size, local => Replica {
@@ -16,20 +17,33 @@ pub fn choose_masters<Node: Key + Copy + Owned>(directory: Directory<Node>) -> L
   })
 
   var counts = lone_node_counts(directory)
-  for _, footprint in directory.footprints {
+  spec nodes = directory.footprints.values()
+  spec var choices = List<u32?>()
+  for turn in 0..directory.footprints.size {
     invariant are_copies(directory.nodes, masters)
-    invariant every node, done in directory.footprints {
-      _rest.has(node) or agree(done.replicas, masters)
+    invariant choices.size == turn and counts.size == directory.nodes.size
+    invariant every done in 0..turn { agree(nodes[done].replicas, masters) }
+    invariant every done in 0..turn { choices[done] == choice_for(nodes[done], masters) }
+    invariant every shard, count in counts { count == masters_on(shard, nodes, choices) }
+    invariant every done in 0..turn {
+      is_emptiest(choices[done], nodes[done], nodes, choices[..done])
     }
 
-    if footprint.replicas.size < 2 { continue }
+    footprint = directory.footprints.value_at(turn)
+    if footprint.replicas.size < 2 {
+      spec choices += [none]
+      continue
+    }
+
     master = footprint.replicas.min_by(replica => counts[replica.shard])
       else panic("the node has replicas")
 
     counts[master.shard] += 1
     set_master(edit masters, footprint.replicas, master)
+    spec choices += [master.shard]
   }
 
+  prove choices == nodes.map(node => choice_for(node, masters))
   masters
 }
 
@@ -47,6 +61,11 @@ fn set_master(edit masters: List<List<Replica>>, replicas: [Replica], master: Re
 // A node that's on one shard has no choice of master. Counting those first lets the others fill in
 // around them.
 fn lone_node_counts<Node: Key + Copy + Owned>(directory: Directory<Node>) -> List<Int> {
+  claim result.size == directory.nodes.size
+  claim every shard, count in result {
+    count == directory.footprints.values().count(node => is_only_on(node, shard))
+  }
+
   var counts = List.filled(directory.nodes.size, 0)
   for _, footprint in directory.footprints {
     if footprint.replicas is [only] { counts[only.shard] += 1 }
@@ -61,6 +80,36 @@ pub spec fn are_copies<Node: Exact + Equal>(nodes: [List<Node>], masters: [List<
     masters[shard].size == row.size
       and every local, node in row { is_copy_of(nodes, masters[shard][local], node) }
   }
+}
+
+// Taking the nodes in turn, each copied one has its master on the first of its shards that has the
+// fewest so far.
+pub spec fn are_spread(nodes: [Footprint], masters: [List<Replica>]) -> Bool {
+  choices = nodes.map(node => choice_for(node, masters))
+  every turn, node in nodes { is_emptiest(choices[turn], node, nodes, choices[..turn]) }
+}
+
+// The shard of a node's master, or none if the node has no other copy to choose.
+spec fn choice_for(node: Footprint, masters: [List<Replica>]) -> u32? {
+  if node.replicas.size < 2 { none } else { master_at(masters, node.replicas[0])?.shard }
+}
+
+spec fn is_emptiest(choice: u32?, node: Footprint, nodes: [Footprint], earlier: [u32?]) -> Bool {
+  shard = choice else return node.replicas.size < 2
+  every other in node.replicas {
+    (masters_on(shard, nodes, earlier), shard)
+      <= (masters_on(other.shard, nodes, earlier), other.shard)
+  }
+}
+
+// Counts the nodes that are on no other shard, and those whose masters have been put on this one.
+spec fn masters_on(shard: Int, nodes: [Footprint], choices: [u32?]) -> Int {
+  nodes.count(node => is_only_on(node, shard))
+    + choices.count(choice => choice is some(chosen) and chosen == shard)
+}
+
+spec fn is_only_on(node: Footprint, shard: Int) -> Bool {
+  node.replicas is [only] and only.shard == shard
 }
 
 // These replicas all have the same master.

@@ -2,7 +2,7 @@
 import ./directory { Directory }
 import ./exchange { correspond, list_masters, list_mirrors, are_mirror_lists }
 import ./footprint { Footprint, Replica }
-import ./masters { choose_masters }
+import ./masters { are_spread, choose_masters }
 import ./shard { Edge, Shard, has_edge_at, is_compact, lists_match }
 
 pub type Partition<Node: Key + Copy + Owned> {
@@ -28,6 +28,8 @@ pub type Partition<Node: Key + Copy + Owned> {
       @master_named_by(replica) == @master_named_by(footprint.replicas[0])
     }
   }
+  // Each master went to the shard that had the fewest, of those with a copy of its node.
+  claim are_spread(@footprints.values(), @shards.map(shard => shard.masters))
   // What one shard sends is what the other receives, in order, and no shard waits in vain.
   claim every sender in @shards {
     every receiver in @shards { lists_match(sender, receiver, :gather) }
@@ -118,6 +120,7 @@ pub fn build<Node: Key + Copy + Owned>(
     translated_lists_match(sender, receiver)
   }
 
+  prove shards.map(shard => shard.masters) == all_masters
   Partition { shards, footprints }
 }
 
