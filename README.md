@@ -75,14 +75,14 @@ The whole graph is kept in memory, and can have up to 2^32 - 1 nodes. An edge ta
 The proofs are checked for nodes that are Int or Text. They cover calls that return: indexes and counts are checked at run time.
 - Every edge that's accepted is in exactly one shard, between the same nodes, and shards have no other edges.
 - No shard exceeds its capacity, or is more than `max_lead` ahead of another. An edge is refused only when every shard is at capacity, and then nothing changes.
-- Of the shards with room, an edge goes to one that needs the fewest new copies. Of those, it goes to one that copies the endpoint with more edges so far, and then to the emptiest.
+- Of the shards with room, an edge goes to one that needs the fewest new copies. Of those, it goes to one that copies the endpoint with more edges so far, then to the emptiest, and then to the first.
 - With no `max_lead`, every shard that's under its capacity has room, so nothing else keeps an edge from its endpoints.
 - A shard numbers just the nodes that its edges touch, once each, with no gaps.
 - Every node has exactly one master, on a shard that holds one of its edges, and all of its copies know which it is.
 - Taking the nodes one at a time, each copied node's master goes to the first of its shards that has the fewest masters so far. Nodes that are on just one shard count from the start.
 - What one shard lists to send is exactly what the other lists to receive, in order, in both phases.
 - Each mirror is listed once to send in a gather and once to receive in a spread, with its master's shard, and nothing else is.
-- `capacity_for` leaves room for all of the edges.
+- `capacity_for` returns the least capacity that has room for the edges and the slack, or the number of edges if that's smaller.
 
 ## What's only tested
-How few copies a whole graph needs, how evenly the masters are spread, the amount of slack that `capacity_for` adds, `node_count`, `mirror_count`, and writing a shard as bytes or JSON. The tests also compare every placement with a slow model, and count degrees through a real gather and spread.
+How few copies a whole graph needs, how evenly the masters are spread, `node_count`, `mirror_count`, and writing a shard as bytes or JSON. The tests also compare every placement with a slow model, and count degrees through a real gather and spread.

@@ -37,6 +37,11 @@ pub fn capacity_for(edge_count: Size, shard_count: ShardCount, slack_percent: Si
   claim result * shard_count >= edge_count
   claim if slack_percent == 0 { (result - 1) * shard_count < edge_count }
 
+  // All of the slack is there, unless one shard can take every edge, and one less wouldn't do.
+  spec wanted = edge_count * (100 + slack_percent)
+  claim result == edge_count or (result < edge_count and 100 * result * shard_count >= wanted)
+  claim 100 * (result - 1) * shard_count < wanted
+
   divisor = 100 * shard_count
   share = (i128(edge_count) * (100 + slack_percent) + divisor - 1) / divisor
 
@@ -170,11 +175,12 @@ pub spec fn Sharder.nodes_on(self, shard: Int) -> [Node] {
 }
 
 // What putting an edge on a shard would cost, most important first: the number of endpoints that
-// it copies, how poorly connected those are, and how many edges the shard has already.
-pub spec fn Sharder.cost(self, shard: Int, source: Node, target: Node) -> (Int, Int, Int) {
+// it copies, how poorly connected those are, and how many edges the shard has already. The shard's
+// number breaks a tie.
+pub spec fn Sharder.cost(self, shard: Int, source: Node, target: Node) -> (Int, Int, Int, Int) {
   copies_source = not @nodes_on(shard).has(source)
   copies_target = not @nodes_on(shard).has(target)
   copied_degree = (if copies_source { @degree(source) } else { 0 })
     + (if copies_target { @degree(target) } else { 0 })
-  (Int(copies_source) + Int(copies_target), -copied_degree, @edges_on(shard).size)
+  (Int(copies_source) + Int(copies_target), -copied_degree, @edges_on(shard).size, shard)
 }
