@@ -48,11 +48,13 @@ pub fn Directory.add_endpoint(edit self, node: Node, shard: u32) -> u32 {
     @degree(other) == (old self).degree(other) + Int(other == node)
   }
 
+  // A shard's nodes are distinct keys of a Map, so there are fewer than 2^32 of them.
+  proof pigeonhole(before, known => known, @footprints.keys())
+
   edit footprint = @footprints.get_or_insert(node, Footprint.new())
-  footprint.degree += 1
+  footprint.count_edge()
   if footprint.local_on(shard) is some(local) { return local }
 
-  // A Map has fewer than 2^32 keys, so a shard has fewer nodes than that.
   local = u32(@nodes[shard].size)
   @nodes[shard].push(node)
   footprint.add_replica(Replica { shard, local })

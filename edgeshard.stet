@@ -4,7 +4,7 @@ pub module
 
 import ./directory { Directory }
 import ./exchange
-import ./footprint
+import ./footprint { Footprint }
 import ./loads { Loads }
 import ./partition
 import ./placement
@@ -34,6 +34,7 @@ Full is Shown {
 // Returns the least capacity that fits this many edges, with a percentage to spare. Less slack
 // makes the shards more even, and more of it lets an edge join its endpoints more often.
 pub fn capacity_for(edge_count: Size, shard_count: ShardCount, slack_percent: Size = 0) -> Size {
+  claim never panics
   claim result * shard_count >= edge_count
   claim if slack_percent == 0 { (result - 1) * shard_count < edge_count }
 
@@ -67,6 +68,7 @@ pub fn Sharder.new(
   capacity: Size,
   max_lead: Lead = loads.any_lead,
 ) -> Sharder<Node> {
+  claim never panics
   claim result.shard_count() == shard_count and result.capacity() == capacity
   claim result.max_lead() == max_lead
   claim every shard in 0..shard_count { result.edges_on(shard).is_empty() }
@@ -82,6 +84,9 @@ pub fn Sharder.new(
 // Places an edge. Its direction is kept, and a loop or a repeated edge is an edge like any other.
 pub fn Sharder.add(edit self, source: Node, target: Node) -> ignorable Placement fails Full {
   spec before = old self
+
+  // The only panic is for a node whose degree would pass 2^56.
+  claim never panics except [Footprint.count_edge]
 
   // An edge is refused only when every shard is full, and then nothing changes.
   claim fails == every shard in 0..@shard_count() { before.edges_on(shard).size == @capacity() }
@@ -139,6 +144,7 @@ pub fn Sharder.add(edit self, source: Node, target: Node) -> ignorable Placement
 
 // Ends the stream, and picks every node's master.
 pub fn Sharder.finish(take self) -> Partition<Node> {
+  claim never panics
   claim result.shards.size == (old self).shard_count()
   claim every index, shard in result.shards {
     shard.nodes == (old self).nodes_on(index) and shard.edges == (old self).edges_on(index)

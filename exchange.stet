@@ -26,6 +26,10 @@ pub fn list_masters(
   masters: [List<Replica>],
 ) -> List<ExchangeLists> {
   proved require mirror_lists.size == masters.size < 1 << 32
+  proved require every shard, mirrors in mirror_lists {
+    are_in_range(mirrors, masters.size, masters[shard].size)
+  }
+
   claim result.size == masters.size
   claim every lists in result {
     every shard, _ in lists { shard < masters.size }
@@ -63,6 +67,7 @@ fn add_master_lists(
   masters: [Replica],
 ) {
   proved require lists.size < 1 << 32 and every list in lists { not list.has(shard) }
+  proved require are_in_range(mirrors, lists.size, masters.size)
   claim lists.size == old lists.size
   claim every peer, list in lists { correspond(mirrors, u32(peer), list, shard, masters) }
   claim every peer, list in lists {
@@ -96,6 +101,12 @@ pub spec fn are_mirror_lists(lists: ExchangeLists, shard: Int, masters: [Replica
       master.shard == shard
         or (lists.get(master.shard) is some(locals) and any listed in locals { listed == local })
     }
+}
+
+spec fn are_in_range(lists: ExchangeLists, shard_count: Int, node_count: Int) -> Bool {
+  every peer, locals in lists {
+    peer < shard_count and every local in locals { local < node_count }
+  }
 }
 
 spec fn is_ascending(locals: [u32]) -> Bool {

@@ -16,6 +16,8 @@ pub fn Footprint.new() -> Footprint {
   Footprint {}
 }
 
+pub fn Footprint.count_edge(edit self) { @degree += 1 }
+
 // Returns the node's number on a shard, or none if it has no copy there.
 pub fn Footprint.local_on(self, shard: u32) -> u32? {
   claim (result is not none) == @is_on(shard)

@@ -141,6 +141,7 @@ pub fn Partition.replicas_of(self, node: Node) -> [Replica] {
 
 // Returns none for a node that's on no edge.
 pub fn Partition.master_of(self, node: Node) -> Replica? {
+  claim never panics
   claim (result is not none) == any shard in @shards { shard.nodes.has(node) }
 
   // The master is a copy of the node, on a shard that holds one of its edges.
