@@ -27,7 +27,7 @@ shard 1 has hub c d
   and sends hub to shard 0
 ```
 
-demo/main.stet goes on to run a whole gather and spread. A node can be any value that can be a Map's key.
+demo/main.stet goes on to run a whole gather and spread. A node can be any value that can be a Map's key and isn't borrowed, such as a number, a tuple, a record, or a Text but not a Str.
 
 ## The calls
 | Call | What it does |

@@ -50,7 +50,7 @@ pub fn capacity_for(edge_count: Size, shard_count: ShardCount, slack_percent: Si
   Size(min(share, edge_count))
 }
 
-// Takes a graph's edges one at a time. A node can be any value that can be a Map's key.
+// Takes a graph's edges one at a time. A node can be any Map key that isn't borrowed.
 pub type Sharder<Node: Key + Copy + Owned> {
   loads: Loads,
   directory: Directory<Node>,

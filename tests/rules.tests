@@ -5,9 +5,9 @@ import random
 type Name = Int where 0 <= it < 12
 type Few = Int where 1 <= it <= 5
 
-fn check_rules(shard_count: Int, capacity: Int, edges: [(Int, Int)]) {
-  var sharder = Sharder<Int>.new(shard_count, capacity)
-  var placed = List.filled(shard_count, List<(Int, Int)>())
+fn check_rules<Node: Key + Copy + Owned>(shard_count: Int, capacity: Int, edges: [(Node, Node)]) {
+  var sharder = Sharder<Node>.new(shard_count, capacity)
+  var placed = List.filled(shard_count, List<(Node, Node)>())
   for (source, target) in edges {
     placed[sharder.add(source, target).shard].push((source, target))
   }
@@ -18,7 +18,7 @@ fn check_rules(shard_count: Int, capacity: Int, edges: [(Int, Int)]) {
     expect shard.index == index and shard.edges.size <= capacity
     expect shard.edges.map(edge => (shard.nodes[edge.source], shard.nodes[edge.target]))
       == placed[index]
-    expect shard.nodes.sorted() == endpoints(placed[index])
+    expect shard.nodes == endpoints(placed[index])
   }
 
   expect graph.node_count() == endpoints(edges).size
@@ -27,12 +27,18 @@ fn check_rules(shard_count: Int, capacity: Int, edges: [(Int, Int)]) {
   check_degrees(graph, edges)
 }
 
-// Returns the nodes of some edges, once each and in order.
-fn endpoints(edges: [(Int, Int)]) -> List<Int> {
-  Set.of(edges.map(edge => edge.0) + edges.map(edge => edge.1)).keys().sorted()
+// Returns the nodes of some edges, once each, in the order that they first appear.
+fn endpoints<Node: Key + Copy + Owned>(edges: [(Node, Node)]) -> List<Node> {
+  var nodes = List<Node>()
+  for (source, target) in edges {
+    _ = nodes.push_unique(source)
+    _ = nodes.push_unique(target)
+  }
+
+  nodes
 }
 
-fn check_master(graph: Partition<Int>, node: Int) {
+fn check_master<Node: Key + Copy + Owned>(graph: Partition<Node>, node: Node) {
   replicas = graph.shards.filter_map(shard => {
     Replica { shard: shard.index, local: u32(try shard.nodes.find(node)) }
   })
@@ -43,8 +49,8 @@ fn check_master(graph: Partition<Int>, node: Int) {
   expect replicas.all(replica => graph.shards[replica.shard].masters[replica.local] == masters[0])
 }
 
-fn check_lists_match(graph: Partition<Int>, phase: Phase) {
-  var sent = Map<(u32, u32), List<Int>>(), received = Map<(u32, u32), List<Int>>()
+fn check_lists_match<Node: Key + Copy + Owned>(graph: Partition<Node>, phase: Phase) {
+  var sent = Map<(u32, u32), List<Node>>(), received = Map<(u32, u32), List<Node>>()
   for shard in graph.shards {
     for peer, locals in shard.sends(phase) {
       expect peer != shard.index and not locals.is_empty()
@@ -61,7 +67,7 @@ fn check_lists_match(graph: Partition<Int>, phase: Phase) {
 }
 
 // Counts degrees shard by shard. A value that was lost or gathered twice would give a wrong total.
-fn check_degrees(graph: Partition<Int>, edges: [(Int, Int)]) {
+fn check_degrees<Node: Key + Copy + Owned>(graph: Partition<Node>, edges: [(Node, Node)]) {
   var degrees = graph.shards.map(shard => List.filled(shard.nodes.size, 0))
   for shard in graph.shards {
     for edge in shard.edges {
@@ -79,8 +85,8 @@ fn check_degrees(graph: Partition<Int>, edges: [(Int, Int)]) {
   }
 }
 
-fn exchange(
-  graph: Partition<Int>,
+fn exchange<Node: Key + Copy + Owned>(
+  graph: Partition<Node>,
   phase: Phase,
   edit values: [List<Int>],
   merge: fn(Int, Int) -> Int,
@@ -105,4 +111,70 @@ test "a graph with hubs keeps the rules when it fills every shard" {
   edges = List.filled_by(1400, _ => (rng.below(1 + rng.below(20)), rng.below(400)))
   count = each(1, 7, 70, 1400)
   check_rules(count, 1400 / count, edges)
+}
+
+// Renames a small graph's nodes to these, which have to be distinct. The rules have to hold, and
+// nothing but the names may differ from the same graph with numbers for nodes.
+fn check_names<Node: Key + Copy + Owned>(names: [Node], picks: [(Name, Name)]) {
+  numbered = picks.map(((source, target)) => (source % names.size, target % names.size))
+  named = numbered.map(((source, target)) => (names[source], names[target]))
+  capacity = picks.size.ceil_div(3)
+  check_rules<Node>(3, capacity, named)
+
+  graph = sharded<Node>(3, capacity, named)
+  for index, plain in sharded<Int>(3, capacity, numbered).shards {
+    shard = graph.shards[index]
+    expect shard.nodes == plain.nodes.map(number => names[number])
+    expect shard.edges == plain.edges and shard.masters == plain.masters
+  }
+
+  for number, name in names {
+    is_used = numbered.any(edge => edge.0 == number or edge.1 == number)
+    expect (graph.master_of(name) is not none) == is_used
+    expect graph.replicas_of(name).is_empty() == not is_used
+  }
+}
+
+fn sharded<Node: Key + Copy + Owned>(
+  shard_count: Int,
+  capacity: Int,
+  edges: [(Node, Node)],
+) -> Partition<Node> {
+  var sharder = Sharder<Node>.new(shard_count, capacity)
+  for (source, target) in edges { sharder.add(source, target) }
+  sharder.finish()
+}
+
+data Account { bank: Text, number: Int }
+type Vertex = root | user(Int) | group(Int) | page(Text)
+
+test "a node can be a tuple, a record or a variant" (picks: List<(Name, Name)>) {
+  check_names<(Int, Int)>([(0, 0), (0, 1), (1, 0), (-1, 0)], picks)
+  check_names<Vertex>([:root, :user(0), :group(0), :user(1), :page("")], picks)
+  check_names<Account>(
+    [
+      Account { bank: "", number: 0 },
+      Account { bank: "a", number: 0 },
+      Account { bank: "a", number: 1 },
+    ],
+    picks,
+  )
+}
+
+test "a node can be a list, an array or a shared value" (picks: List<(Name, Name)>) {
+  check_names<List<u8>>([[], [0], [0, 0], [255]], picks)
+  check_names<[u8; 2]>([[0, 0], [0, 1], [1, 0]], picks)
+  check_names<Frozen<Text>>([Frozen.of(""), Frozen.of("a"), Frozen.of("b")], picks)
+}
+
+test "a node can be any integer, text or other simple value" (picks: List<(Name, Name)>) {
+  check_names<Int>([Int.min_value(), -1, 0, 1 << 32, Int.max_value()], picks)
+  check_names<u8>([0, 1, 255], picks)
+  check_names<Text>(["", "a", "A", "a ", "é", "long ".repeat(20)], picks)
+  check_names<Char>(['a', 'é', '中'], picks)
+  check_names<Bool>([false, true], picks)
+}
+
+test "a node that's none isn't taken for a missing one" (picks: List<(Name, Name)>) {
+  check_names<Int?>([none, 0, 1], picks)
 }
