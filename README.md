@@ -72,7 +72,7 @@ The whole graph is kept in memory, and can have up to 2^32 - 1 nodes. An edge ta
 | 50 million | 5 million | 64 | 48 s | 3.3 | 9.5 |
 
 ## What's proved
-The proofs are checked for nodes that are Int or Text.
+The proofs are checked for three types of node: Int, Text, and a record that holds a tuple, an optional and a list. Other types run the same code, and are only tested.
 - `capacity_for`, `new`, `add`, `finish`, `master_of` and `replicas_of` never panic, unless memory runs out or one node's degree would pass 2^56. That limit is checked at run time.
 - Every edge that's accepted is in exactly one shard, between the same nodes, and shards have no other edges.
 - No shard exceeds its capacity, or is more than `max_lead` ahead of another. An edge is refused only when every shard is at capacity, and then nothing changes.

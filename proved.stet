@@ -2,21 +2,21 @@
 // no "pub module" line, so the package's users can't import it.
 import ./edgeshard { Lead, Partition, ShardCount, Sharder }
 
-pub data NamedEdge { source: Text, target: Text }
+pub data NamedEdge<Node: Owned> { source: Node, target: Node }
 
 // Returns the shards, and the edges that each was reported to have taken.
-pub fn shard_stream(
+pub fn shard_stream<Node: Key + Copy + Owned>(
   shard_count: ShardCount,
   capacity: Size,
   max_lead: Lead,
-  stream: [NamedEdge],
-) -> (Partition<Text>, List<List<NamedEdge>>) {
+  stream: [NamedEdge<Node>],
+) -> (Partition<Node>, List<List<NamedEdge<Node>>>) {
   // Any stream that fits is accepted.
   claim succeeds == (stream.size <= shard_count * capacity)
 
   // The shards hold each edge as many times as the stream did, and no other edges.
   claim if succeeds {
-    every edge: NamedEdge {
+    every edge: NamedEdge<Node> {
       result.1.sum(edges => edges.count_of(edge)) == stream.count_of(edge)
     }
   }
@@ -27,13 +27,13 @@ pub fn shard_stream(
     }
   }
 
-  var sharder = Sharder<Text>.new(shard_count, capacity, max_lead)
-  var placed = List.filled(shard_count, List<NamedEdge>())
+  var sharder = Sharder<Node>.new(shard_count, capacity, max_lead)
+  var placed = List.filled(shard_count, List<NamedEdge<Node>>())
   for at, edge in stream {
     invariant sharder.shard_count() == shard_count and sharder.capacity() == capacity
     invariant placed.size == shard_count and placed.sum(edges => edges.size) == at
     invariant every edges in placed { edges.size <= capacity }
-    invariant every other: NamedEdge {
+    invariant every other: NamedEdge<Node> {
       placed.sum(edges => edges.count_of(other)) == stream[..at].count_of(other)
     }
 
@@ -48,7 +48,11 @@ pub fn shard_stream(
 }
 
 // Whether a local graph's edges, with their numbers turned back into nodes, are just these.
-spec fn spells(nodes: [Text], edges: [edgeshard.Edge], named: [NamedEdge]) -> Bool {
+spec fn spells<Node: Owned + Equal>(
+  nodes: [Node],
+  edges: [edgeshard.Edge],
+  named: [NamedEdge<Node>],
+) -> Bool {
   edges.size == named.size and every at, edge in edges {
     nodes.get(edge.source) == named[at].source and nodes.get(edge.target) == named[at].target
   }
@@ -56,12 +60,12 @@ spec fn spells(nodes: [Text], edges: [edgeshard.Edge], named: [NamedEdge]) -> Bo
 
 // Places one more edge after any stream, as a caller does who gives no `max_lead`. Returns the
 // sharder as it was before that edge, and the edge's shard.
-pub fn place_without_lead(
+pub fn place_without_lead<Node: Key + Copy + Owned>(
   shard_count: ShardCount,
   capacity: Size,
-  earlier: [NamedEdge],
-  edge: NamedEdge,
-) -> (Sharder<Text>, u32) {
+  earlier: [NamedEdge<Node>],
+  edge: NamedEdge<Node>,
+) -> (Sharder<Node>, u32) {
   // Any shard that's under its capacity has room, however far ahead of the others it is.
   claim if succeeds {
     every shard in 0..shard_count {
@@ -79,7 +83,7 @@ pub fn place_without_lead(
     }
   }
 
-  var sharder = Sharder<Text>.new(shard_count, capacity)
+  var sharder = Sharder<Node>.new(shard_count, capacity)
   for past in earlier {
     invariant sharder.shard_count() == shard_count and sharder.capacity() == capacity
     invariant sharder.max_lead() >= capacity
@@ -91,11 +95,23 @@ pub fn place_without_lead(
   (before, sharder.add(edge.source, edge.target).shard)
 }
 
-spec fn endpoints_among(nodes: [Text], edge: NamedEdge) -> Int {
+spec fn endpoints_among<Node: Owned + Equal>(nodes: [Node], edge: NamedEdge<Node>) -> Int {
   Int(nodes.has(edge.source)) + Int(nodes.has(edge.target))
 }
 
-// A generic function is only proved for the types that it's called with.
-pub fn find_master(graph: Partition<Text>, node: Text) -> edgeshard.Replica? {
-  graph.master_of(node)
+// A generic function is only proved for the types that it's called with, so these calls choose
+// them. The last stands for a caller's own type, and has a tuple, an optional and a list in it.
+pub fn use_each_node_type(number: Int, name: Text, account: Account) {
+  use_every_call<Int>(number)
+  use_every_call<Text>(name)
+  use_every_call<Account>(account)
+}
+
+pub data Account { bank: Text?, branch: (Int, Int), number: List<u8> }
+
+fn use_every_call<Node: Key + Copy + Owned>(node: Node) {
+  edge = NamedEdge<Node> { source: node, target: node }
+  _ = place_without_lead<Node>(1, 1, [], edge)
+  (graph, _) = shard_stream<Node>(1, 1, 1, [edge])
+  _ = graph.master_of(node)
 }
