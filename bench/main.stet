@@ -1,31 +1,10 @@
 // Times the package on a graph with giant hubs, and compares its copies with placing each edge at
 // random. Its arguments are the numbers of edges and shards, and the slack as a percentage.
 import edgeshard { ShardCount, Sharder }
-import random
-
-// Draws a node so that the degrees follow a power law, with an exponent of about 2.2.
-fn draw_node(edit rng: random.Rng, node_count: Int) -> Int {
-  (rng.float().powi(6) * F64(node_count)).to_int() else panic("it's below node_count")
-}
-
-fn random_copies_per_node(edit rng: random.Rng, edges: [(Int, Int)], shard_count: Int) -> F64 {
-  var nodes = Set<Int>(), replicas = Set<(Int, Int)>()
-  for (source, target) in edges {
-    shard = rng.below(shard_count)
-    nodes.extend([source, target])
-    replicas.extend([(source, shard), (target, shard)])
-  }
-
-  F64(replicas.size) / F64(nodes.size)
-}
+import ./streams
 
 fn run(edge_count: Size, shard_count: ShardCount, slack_percent: Size) {
-  var rng = random.new(1)
-  node_count = edge_count.ceil_div(10)
-  edges = List.filled_by(
-    edge_count,
-    _ => (draw_node(edit rng, node_count), draw_node(edit rng, node_count)),
-  )
+  edges = streams.power_law(edge_count, 1)
 
   start = Clock.monotonic()
   var sharder =
@@ -41,7 +20,7 @@ fn run(edge_count: Size, shard_count: ShardCount, slack_percent: Size) {
   )
 
   copies = 1.0 + F64(graph.mirror_count()) / F64(graph.node_count())
-  baseline = random_copies_per_node(edit rng, edges, shard_count)
+  baseline = 1.0 + F64(streams.mirrors_at_random(edges, shard_count)) / F64(graph.node_count())
   Console.print("{copies.to_fixed(2)} copies a node, against {baseline.to_fixed(2)} at random")
 }
 

@@ -1,0 +1,30 @@
+// The streams that the benchmark and the tests share. A seed always gives the same one.
+import random
+
+// The degrees follow a power law with an exponent of about 2.2, and the edges are in random order.
+// There's a node for every ten edges, and the lowest numbers are the hubs.
+pub fn power_law(edge_count: Size, seed: u64) -> List<(Int, Int)> {
+  var rng = random.new(seed)
+  node_count = edge_count.ceil_div(10)
+  List.filled_by(
+    edge_count,
+    _ => (draw_node(edit rng, node_count), draw_node(edit rng, node_count)),
+  )
+}
+
+fn draw_node(edit rng: random.Rng, node_count: Int) -> Int {
+  (rng.float().powi(6) * F64(node_count)).to_int() else panic("it's below node_count")
+}
+
+// Counts the mirrors that placing each edge on a random shard would make.
+pub fn mirrors_at_random(edges: [(Int, Int)], shard_count: Int) -> Int {
+  var rng = random.new(99)
+  var nodes = Set<Int>(), replicas = Set<(Int, Int)>()
+  for (source, target) in edges {
+    shard = rng.below(shard_count)
+    nodes.extend([source, target])
+    replicas.extend([(source, shard), (target, shard)])
+  }
+
+  replicas.size - nodes.size
+}
