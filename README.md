@@ -52,14 +52,14 @@ A `Shard` is plain data, which can be written as bytes or JSON if its nodes can.
 ## Keeping shards even
 By default only the capacity keeps shards even, so if it's generous, a connected graph can land on one shard. With a `max_lead`, no shard gets more than that many edges ahead of the emptiest.
 
-**Set it if you don't know how long the stream is, or if a few hubs have most of the edges.** A twentieth of a shard's expected edges is a good start, as in `Sharder<Int>.new(8, capacity, max_lead: capacity.ceil_div(20))`. Leave it out for a mesh that arrives in order, which is best cut into one run for each shard. These are the mirrors for a million edges, with 5% slack:
+**Set it if you don't know how long the stream is, or if a few hubs have most of the edges.** A twentieth of a shard's expected edges is a good start, as in `Sharder<Int>.new(8, capacity, max_lead: capacity.ceil_div(20))`. Leave it out for a mesh that arrives in order, which is best cut into one run for each shard. These are the mirrors for about a million edges, with 5% slack, and test/large_streams.sh checks them:
 
 | Stream | Shards | No `max_lead` | A twentieth of the capacity |
 |-|-:|-:|-:|
-| 250,000 followers of 4 hubs, shuffled | 8 | 218,509 | 28 |
-| Power law, in random order | 32 | 187,988 | 187,988 |
-| Power law, sorted by source | 32 | 357,000 | 232,325 |
-| A grid, row by row | 32 | 11,648 | 404,810 |
+| 250,000 followers of 4 hubs, shuffled | 8 | 218,357 | 29 |
+| Power law, in random order | 32 | 187,474 | 187,474 |
+| Power law, sorted by source | 32 | 360,228 | 221,190 |
+| A grid 1,000 wide, row by row | 32 | 45,122 | 474,810 |
 
 ## Size and speed
 The whole graph is kept in memory, and can have up to 2^32 - 1 nodes. An edge takes longer the more shards its endpoints are on. bench/main.stet times a power-law graph, and compares it with placing edges at random. Build it with `stet build bench/main.stet -o tmp/bench`, and run `tmp/bench 10000000 64 0` for the second row. The times are from one core of a server.

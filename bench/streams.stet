@@ -16,6 +16,25 @@ fn draw_node(edit rng: random.Rng, node_count: Int) -> Int {
   (rng.float().powi(6) * F64(node_count)).to_int() else panic("it's below node_count")
 }
 
+// Every follower has an edge from each of 4 hubs, and the edges are in random order.
+pub fn followers(follower_count: Size, seed: u64) -> List<(Int, Int)> {
+  var rng = random.new(seed)
+  var edges = List.filled_by(4 * follower_count, at => (at % 4, 4 + at / 4))
+  rng.shuffle(edit edges)
+  edges
+}
+
+// Row by row, each point arrives with its edges to the points on its left and above it.
+pub fn grid(width: Size, height: Size) -> List<(Int, Int)> {
+  var edges = List<(Int, Int)>()
+  for point in 0..width * height {
+    if point % width > 0 { edges.push((point, point - 1)) }
+    if point >= width { edges.push((point, point - width)) }
+  }
+
+  edges
+}
+
 // Counts the mirrors that placing each edge on a random shard would make.
 pub fn mirrors_at_random(edges: [(Int, Int)], shard_count: Int) -> Int {
   var rng = random.new(99)

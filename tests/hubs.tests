@@ -1,6 +1,6 @@
 // The rules would hold for a poor partition too, so these check that hubs get a good one.
 import edgeshard { Lead, Partition, Sharder, capacity_for }
-import random
+import ../bench/streams
 
 test "a star is split evenly by copying nothing but its hub" {
   var sharder = Sharder<Int>.new(100, capacity_for(20_000, 100))
@@ -13,10 +13,7 @@ test "a star is split evenly by copying nothing but its hub" {
 
 // 2,000 followers each follow all of 4 hubs, in a random order, on 8 shards.
 fn shard_followers(max_lead: Lead) -> Partition<Int> {
-  var rng = random.new(each(0..3))
-  var edges = List.filled_by(8000, at => (at % 4, 4 + at / 4))
-  rng.shuffle(edit edges)
-
+  edges = streams.followers(2000, each(0, 1, 2))
   var sharder = Sharder<Int>.new(8, capacity_for(edges.size, 8, slack_percent: 5), max_lead)
   for (hub, follower) in edges { sharder.add(hub, follower) }
   sharder.finish()
