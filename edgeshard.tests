@@ -25,6 +25,11 @@ test "an edge is refused once every shard is full, and leaves no trace" {
   expect sharder == before
 }
 
+test "a refusal says how many shards there are, and their capacity" {
+  var sharder = Sharder<Int>.new(3, 0)
+  expect sharder.add(1, 2) fails Full { shard_count: 3, capacity: 0 }
+}
+
 expect "{Full { shard_count: 2, capacity: 5 }}" == "all 2 shards are at their capacity of 5 edges"
 
 fn sharded(shard_count: ShardCount, capacity: Size, edges: [(Text, Text)]) -> Partition<Text> {
