@@ -1,6 +1,8 @@
 import ./footprint { Replica }
 
 fn node(degree: Size, shards: [u32]) -> Footprint {
+  require every at in 1..shards.size { shards[at - 1] < shards[at] }
+
   var footprint = Footprint.new()
   footprint.degree = degree
   for shard in shards { footprint.add_replica(Replica { shard, local: 0 }) }
