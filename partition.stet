@@ -161,6 +161,18 @@ pub fn Partition.master_of(self, node: Node) -> Replica? {
   }
 
   replica = try @replicas_of(node).first()
+
+  // Any copy can answer, since they all name the same master.
+  prove every other in @footprints[node].replicas {
+    @master_named_by(other) == @master_named_by(replica)
+  }
+
+  prove every shard in @shards {
+    every local in 0..shard.nodes.size {
+      if shard.nodes[local] == node { shard.masters[local] == @master_named_by(replica) }
+    }
+  }
+
   @shards[replica.shard].masters[replica.local]
 }
 

@@ -86,6 +86,8 @@ pub fn place_without_lead<Node: Key + Copy + Owned>(
   var sharder = Sharder<Node>.new(shard_count, capacity)
   for past in earlier {
     invariant sharder.shard_count() == shard_count and sharder.capacity() == capacity
+
+    // The default lead is more than any shard can have, so it never holds one back.
     invariant sharder.max_lead() >= capacity
 
     sharder.add(past.source, past.target)
