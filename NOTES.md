@@ -1,7 +1,7 @@
 # Notes
 
 ## Open questions
-- **How even is "balanced"?** SPEC.md bounds a shard only by its capacity, and says that an edge goes where its endpoints live. So by default an edge is never sent away from its endpoints while one of their shards is under capacity. That can fill a few shards first, which leaves others empty if the capacity is generous, and copies many quiet nodes if a few hubs have most edges. The optional `max_lead` mends both. Should it be on by default? It's off, since it sends edges away from shards that aren't full, and costs copies on a mesh.
+- **How even is "balanced"?** SPEC.md bounds a shard only by its capacity, and says that an edge goes where its endpoints live. So by default an edge is never sent away from its endpoints while one of their shards is under capacity. That can fill a few shards first, which leaves others empty if the capacity is generous, and copies many quiet nodes if a few hubs have most edges. On a stream that's sorted by source, it also leaves the masters uneven. The optional `max_lead` mends all three. Should it be on by default? It's off, since it sends edges away from shards that aren't full, and costs copies on a mesh.
 - **Who is "better connected"?** A stream doesn't tell the final degrees, so it's the endpoint that has had more edges so far.
 - **Which copy is the master?** SPEC.md allows any. Each choice costs the same number of messages, so masters are chosen to even out how many each shard has.
 

@@ -72,8 +72,8 @@ The whole graph is kept in memory, and can have up to 2^32 - 1 nodes. An edge ta
 | 50 million | 5 million | 64 | 48 s | 3.3 | 9.5 |
 
 ## What's proved
-The proofs are checked for three types of node: Int, Text, and a record that holds a tuple, an optional and a list. Other types run the same code, and are only tested.
-- `capacity_for`, `new`, `add`, `finish`, `master_of` and `replicas_of` never panic, unless memory runs out or one node's degree would pass 2^56. That limit is checked at run time.
+The proofs are checked for three types of node: Int, Text, and a record that holds a tuple, an optional and a list. Other types run the same code, but aren't proved.
+- `capacity_for`, `new`, `add`, `finish`, `master_of` and `replicas_of` never panic, unless the graph outgrows memory or the limit on nodes, or one node's degree would pass 2^56. Those limits are checked at run time.
 - Every edge that's accepted is in exactly one shard, between the same nodes, and shards have no other edges.
 - No shard exceeds its capacity, or is more than `max_lead` ahead of another. An edge is refused only when every shard is at capacity, and then nothing changes.
 - Of the shards with room, an edge goes to one that needs the fewest new copies. Of those, it goes to one that copies the endpoint with more edges so far, then to the emptiest, and then to the first.
@@ -85,5 +85,17 @@ The proofs are checked for three types of node: Int, Text, and a record that hol
 - Each mirror is listed once to send in a gather and once to receive in a spread, with its master's shard, and nothing else is.
 - `capacity_for` returns the least capacity that has room for the edges and the slack, or the number of edges if that's smaller.
 
+The rules for placing edges and masters are each proved one choice at a time. No proof says that the whole result is good.
+
 ## What's only tested
-How few copies a whole graph needs, how evenly the masters are spread, `node_count`, `mirror_count`, and writing a shard as bytes or JSON. The tests also compare every placement with a slow model, and count degrees through a real gather and spread.
+- **How few copies a whole graph needs.** A power law in random order needs less than a third of the mirrors that random placement does, on 8 or 32 shards. There are also bounds for a sorted power law, a star, a path and the followers of four hubs.
+- **How even the masters end up.** A ring that's on every shard has its masters shared equally, and a power law in random order has them within 5% of that. Other streams can be far less even: on the sorted one above, with no `max_lead`, shards were measured to have from 1,073 to 3,705 masters.
+- **Large streams.** The four in the table of mirrors, and a path of 2 million edges on 400,000 shards, are checked against the rules under a generous time limit. The table of times was measured by hand, and no test checks it or the use of memory.
+- **Other types of node:** tuples, variants, lists, arrays, optionals, Frozen values, u8, Char and Bool.
+- **Orders:** that nodes get their local numbers and their masters in the order that they arrived, and that `replicas_of` goes by shard.
+- `node_count`, `mirror_count`, the numbers in a `Full`, writing a shard as bytes or JSON, and the example at the top of this page.
+
+The tests also compare every placement and every master with a slow model, and count degrees through a real gather and spread.
+
+## What's checked at run time
+A `shard_count` or a `max_lead` below 1, a negative capacity, or a local number that a shard doesn't have, is a panic. A `Shard` that's read from bytes or JSON, or built by hand, isn't checked against the rules above.
