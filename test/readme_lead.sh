@@ -1,0 +1,27 @@
+#!/bin/sh
+# Callers copy the README's way of choosing a `max_lead`, so this tries it in a project of theirs.
+set -eu
+
+package=$PWD
+work=$(mktemp -d)
+trap 'rm -rf "$work"' EXIT
+
+recipe=$(grep -o 'Sharder<Int>\.new([^`]*max_lead:[^`]*' README.md)
+
+stet new "$work/user" tool empty
+cd "$work/user"
+stet add "$package" graphs/edgeshard
+cat >src/main.stet <<EOF
+import graphs/edgeshard { Sharder }
+
+fn start(edge_count: Size) -> Sharder<Int> {
+  capacity = edgeshard.capacity_for(edge_count, 8, slack_percent: 5)
+  $recipe
+}
+
+fn main() { Console.print("{start(Env.args().size).finish().shards.size} shards") }
+EOF
+
+# With no arguments, the graph is empty.
+stet build -o "$work/example"
+test "$("$work/example")" = "8 shards"
