@@ -52,7 +52,7 @@ A `Shard` is plain data, which can be written as bytes or JSON if its nodes can.
 ## Keeping shards even
 By default only the capacity keeps shards even, so if it's generous, a connected graph can land on one shard. With a `max_lead`, no shard gets more than that many edges ahead of the emptiest.
 
-**Set it if you don't know how long the stream is, or if a few hubs have most of the edges.** A twentieth of a shard's expected edges is a good start, as in `Sharder<Int>.new(8, capacity, max_lead: capacity.ceil_div(20))`. Leave it out for a mesh that arrives in order, which is best cut into one run for each shard. These are the mirrors for about a million edges, with 5% slack, and test/large_streams.sh checks them:
+**Set it if you don't know how long the stream is, or if a few hubs have most of the edges.** A twentieth of a shard's expected edges is a good start, as in `Sharder<Int>.new(8, capacity, max_lead: capacity / 20 + 1)`. Leave it out for a mesh that arrives in order, which is best cut into one run for each shard. These are the mirrors for about a million edges, with 5% slack, and test/large_streams.sh checks them:
 
 | Stream | Shards | No `max_lead` | A twentieth of the capacity |
 |-|-:|-:|-:|

@@ -9,7 +9,7 @@ fn check(holds: Bool, rule: Str) {
 
 fn checked_mirror_count(edges: [(Int, Int)], shard_count: ShardCount, has_lead: Bool) -> Int {
   capacity = capacity_for(edges.size, shard_count, slack_percent: 5)
-  lead = capacity.ceil_div(20)
+  lead = capacity / 20 + 1
   var sharder = if has_lead {
     Sharder<Int>.new(shard_count, capacity, max_lead: lead)
   } else {
