@@ -32,3 +32,10 @@ test "a lead keeps shards even when the capacity is far too large" {
   for step in 0..95 { sharder.add(step, step + 1) }
   expect sharder.finish().shards.map(shard => shard.edges.size) == [25, 20, 30, 20]
 }
+
+// A pass over all of a hub's shards for each edge would take this far past a test's limit on steps.
+test "edges between hubs that are on every shard don't search the shards" {
+  (source, target) = each((0, 1), (0, 0))
+  var sharder = Sharder<Int>.new(10_000, 200, max_lead: 1)
+  for at in 0..2_000_000 { expect sharder.add(source, target).shard == at % 10_000 }
+}
