@@ -1,5 +1,6 @@
 // Chooses the shard for an edge. The rule follows HDRF ("high-degree replicated first", Petroni and
 // others, 2015), but has no score for balance. That's left to which shards have room.
+import cost
 import ./footprint { Footprint }
 import ./loads { Loads }
 
@@ -15,6 +16,11 @@ pub fn choose_shard(loads: Loads, source: Footprint, target: Footprint) -> u32 {
         or (fit(source, target, other) == fit(source, target, result)
           and loads.is_no_heavier(result, other))
     }
+  }
+
+  // However many shards the endpoints are on, it's quick if the emptiest has each that's been seen.
+  claim if is_new_or_on(source, loads.lightest) and is_new_or_on(target, loads.lightest) {
+    cost.steps() <= 1000
   }
 
   if lightest_shared(loads, source, target) is some(shard) { return shard }
@@ -87,6 +93,10 @@ pub spec fn fit(source: Footprint, target: Footprint, shard: Int) -> Int {
     (false, true) => if target.degree <= source.degree { 2 } else { 1 }
     (false, false) => 0
   }
+}
+
+spec fn is_new_or_on(node: Footprint, shard: Int) -> Bool {
+  node.replicas.is_empty() or node.is_on(shard)
 }
 
 pub spec fn is_within(node: Footprint, loads: Loads) -> Bool {
