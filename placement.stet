@@ -39,6 +39,14 @@ pub fn choose_shard(loads: Loads, source: Footprint, target: Footprint) -> u32 {
 // Returns the lightest shard that has room and holds both nodes.
 fn lightest_shared(loads: Loads, first: Footprint, second: Footprint) -> u32? {
   proved require is_within(first, loads) and is_within(second, loads)
+  claim if is_new_or_on(first, loads.lightest) and is_new_or_on(second, loads.lightest) {
+    cost.steps() <= 200
+  }
+
+  // Two giant hubs share nearly every shard, so this often saves a pass over all of them.
+  if first.local_on(loads.lightest) is not none and second.local_on(loads.lightest) is not none {
+    return loads.lightest
+  }
 
   if first.replicas.size <= second.replicas.size {
     lightest_home_where(loads, first, shard => second.local_on(shard) is not none)
@@ -50,6 +58,7 @@ fn lightest_shared(loads: Loads, first: Footprint, second: Footprint) -> u32? {
 // Returns the lightest shard that has room and holds the node.
 fn lightest_home(loads: Loads, node: Footprint) -> u32? {
   proved require is_within(node, loads)
+  claim if is_new_or_on(node, loads.lightest) { cost.steps() <= 200 }
 
   // A giant hub is on nearly every shard, so this usually saves a pass over all of them.
   if node.local_on(loads.lightest) is not none { return loads.lightest }
