@@ -1,6 +1,7 @@
 // This file is only here for its proofs, which follow a whole stream from `new` to `finish`. It has
 // no "pub module" line, so the package's users can't import it.
 import ./edgeshard { Lead, Partition, ShardCount, Sharder }
+import ./footprint { Footprint }
 
 pub data NamedEdge<Node: Owned> { source: Node, target: Node }
 
@@ -99,6 +100,14 @@ pub fn place_without_lead<Node: Key + Copy + Owned>(
 
 spec fn endpoints_among<Node: Owned + Equal>(nodes: [Node], edge: NamedEdge<Node>) -> Int {
   Int(nodes.has(edge.source)) + Int(nodes.has(edge.target))
+}
+
+// The claim on `Sharder.add` allows any panic in `count_edge`, so this says when there's none.
+pub fn count_edge_below_limit(edit footprint: Footprint) {
+  require footprint.degree < 1 << 56
+  claim never panics
+
+  footprint.count_edge()
 }
 
 // A generic function is only proved for the types that it's called with, so these calls choose
