@@ -52,11 +52,18 @@ A `Shard` is plain data, which can be written as bytes or JSON if its nodes can.
 ## Keeping shards even
 By default only the capacity keeps shards even, so if it's generous, a connected graph can land on one shard. With a `max_lead`, no shard gets more than that many edges ahead of the emptiest.
 
-**Set it if you don't know how long the stream is, or if a few hubs have most of the edges.** A twentieth of a shard's expected edges is a good start, as in `Sharder<Int>.new(8, capacity, max_lead: capacity / 20 + 1)`. Leave it out for a mesh that arrives in order, which is best cut into one run for each shard. These are the mirrors for about a million edges, with 5% slack, and test/large_streams.sh checks them:
+**Set it if a few hubs have most of the edges, and each quiet node's edges are scattered through the stream.** A twentieth of a shard's expected edges is a good start, as in `Sharder<Int>.new(8, capacity, max_lead: capacity / 20 + 1)`.
+
+**Set it too if you don't know how long the stream is.** Then pass `Size.largest()` as the capacity, and take the lead from a low guess at a shard's edges. A twentieth of that capacity would hold nothing back.
+
+**Leave it out if you know the length, and each quiet node's edges arrive together,** as in a mesh in order, or a list of followers with the hubs that each follows. Such a stream is best cut into one run for each shard, and a lead can copy nearly every node.
+
+These are the mirrors for about a million edges, with 5% slack, and test/large_streams.sh checks them:
 
 | Stream | Shards | No `max_lead` | A twentieth of the capacity |
 |-|-:|-:|-:|
 | 250,000 followers of 4 hubs, shuffled | 8 | 218,357 | 29 |
+| The same, one follower after another | 8 | 35 | 238,538 |
 | Power law, in random order | 32 | 187,474 | 187,474 |
 | Power law, sorted by source | 32 | 360,228 | 221,190 |
 | A grid 1,000 wide, row by row | 32 | 45,122 | 474,810 |
@@ -90,7 +97,7 @@ The rules for placing edges and masters are each proved one choice at a time. No
 ## What's only tested
 - **How few copies a whole graph needs.** A power law in random order needs less than a third of the mirrors that random placement does, on 8 or 32 shards. There are also bounds for a sorted power law, a star, a path and the followers of four hubs.
 - **How even the masters end up.** A ring that's on every shard has its masters shared equally, and a power law in random order has them within 5% of that. Other streams can be far less even: on the sorted one above, with no `max_lead`, shards were measured to have from 1,073 to 3,705 masters.
-- **Large streams.** The four in the table of mirrors, and a path of 2 million edges on 400,000 shards, are checked against the rules under a generous time limit. The table of times was measured by hand, and no test checks it or the use of memory.
+- **Large streams.** The five in the table of mirrors, and a path of 2 million edges on 400,000 shards, are checked against the rules under a generous time limit. The table of times was measured by hand, and no test checks it or the use of memory.
 - **Other types of node:** tuples, variants, lists, arrays, optionals, Frozen values, u8, Char and Bool.
 - **Orders:** that nodes get their local numbers and their masters in the order that they arrived, and that `replicas_of` goes by shard.
 - `node_count`, `mirror_count`, the numbers in a `Full`, writing a shard as bytes or JSON, and the example at the top of this page.

@@ -109,6 +109,7 @@ fn report(stream: Str, shard_count: ShardCount, edges: [(Int, Int)]) {
 fn main() {
   power_law = streams.power_law(1_000_000, 1)
   report("250,000 followers of 4 hubs, shuffled", 8, streams.followers(250_000, 1))
+  report("The same, one follower after another", 8, streams.followers_in_order(250_000))
   report("Power law, in random order", 32, power_law)
   report("Power law, sorted by source", 32, power_law.sorted_by(edge => edge.0))
   report("A grid 1,000 wide, row by row", 32, streams.grid(1000, 500))

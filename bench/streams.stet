@@ -16,10 +16,15 @@ fn draw_node(edit rng: random.Rng, node_count: Int) -> Int {
   (rng.float().powi(6) * F64(node_count)).to_int() else panic("it's below node_count")
 }
 
-// Every follower has an edge from each of 4 hubs, and the edges are in random order.
+// One follower after another arrives with an edge from each of 4 hubs.
+pub fn followers_in_order(follower_count: Size) -> List<(Int, Int)> {
+  List.filled_by(4 * follower_count, at => (at % 4, 4 + at / 4))
+}
+
+// The same edges, in random order.
 pub fn followers(follower_count: Size, seed: u64) -> List<(Int, Int)> {
   var rng = random.new(seed)
-  var edges = List.filled_by(4 * follower_count, at => (at % 4, 4 + at / 4))
+  var edges = followers_in_order(follower_count)
   rng.shuffle(edit edges)
   edges
 }
