@@ -69,22 +69,25 @@ These are the mirrors for about a million edges, with 5% slack, and test/large_s
 | A grid 1,000 wide, row by row | 32 | 45,122 | 474,810 |
 
 ## Size and speed
-The whole graph is kept in memory, and can have up to 2^32 - 1 nodes. An edge takes longer the more shards its endpoints are on. bench/main.stet times a power-law graph, and compares it with placing edges at random. Build it with `stet build bench/main.stet -o tmp/bench`, and run `tmp/bench 10000000 64 0` for the second row. The times are from one core of a server.
+The whole graph is kept in memory, and can have up to 2^32 - 1 nodes. An edge takes longer the more shards its endpoints are on, which shows with giant hubs on thousands of shards. On 8,192 shards, 2 million edges take 0.3 s as a path, 4 s as a star, and 20 s as the followers of 4 hubs in order with a `max_lead`.
+
+bench/main.stet times a power-law graph, and compares it with placing edges at random. Build it with `stet build bench/main.stet -o tmp/bench`, and run `tmp/bench 10000000 64 0` for the second row. The times are from one core of a server.
 
 | Edges | Nodes | Shards | Time | Copies of a node, on average | At random |
 |-:|-:|-:|-:|-:|-:|
-| 10 million | 1 million | 8 | 6 s | 2.1 | 4.7 |
-| 10 million | 1 million | 64 | 7 s | 3.3 | 9.5 |
-| 10 million | 1 million | 1,024 | 15 s | 4.9 | 14.0 |
-| 50 million | 5 million | 64 | 48 s | 3.3 | 9.5 |
+| 10 million | 1 million | 8 | 4 s | 2.1 | 4.7 |
+| 10 million | 1 million | 64 | 5 s | 3.3 | 9.5 |
+| 10 million | 1 million | 1,024 | 10 s | 4.9 | 14.0 |
+| 50 million | 5 million | 64 | 40 s | 3.3 | 9.5 |
 
 ## What's proved
 The proofs are checked for three types of node: Int, Text, and a record that holds a tuple, an optional and a list. Other types run the same code, but aren't proved.
-- `capacity_for`, `new`, `add`, `finish`, `master_of` and `replicas_of` never panic, unless the graph outgrows memory or the limit on nodes, or one node's degree would pass 2^56. Those limits are checked at run time.
+- `capacity_for`, `new`, `add`, `finish`, `master_of` and `replicas_of` never panic, unless the graph outgrows memory or the limit on nodes, or one node's degree would pass 2^56. Those limits are checked at run time. Even so, a caller's `must not panic` rejects `add`, `finish` and `mirror_count`, so use `must only panic explicitly`.
 - Every edge that's accepted is in exactly one shard, between the same nodes, and shards have no other edges.
 - No shard exceeds its capacity, or is more than `max_lead` ahead of another. An edge is refused only when every shard is at capacity, and then nothing changes.
 - Of the shards with room, an edge goes to one that needs the fewest new copies. Of those, it goes to one that copies the endpoint with more edges so far, then to the emptiest, and then to the first.
 - With no `max_lead`, every shard that's under its capacity has room, so nothing else keeps an edge from its endpoints.
+- If the emptiest shard already has each endpoint that's been seen before, choosing an edge's shard takes a fixed number of steps at most, however many shards there are.
 - A shard numbers just the nodes that its edges touch, once each, with no gaps.
 - Every node has exactly one master, on a shard that holds one of its edges, and all of its copies know which it is.
 - Taking the nodes one at a time, each copied node's master goes to the first of its shards that has the fewest masters so far. Nodes that are on just one shard count from the start.
@@ -97,7 +100,7 @@ The rules for placing edges and masters are each proved one choice at a time. No
 ## What's only tested
 - **How few copies a whole graph needs.** A power law in random order needs less than a third of the mirrors that random placement does, on 8 or 32 shards. There are also bounds for a sorted power law, a star, a path and the followers of four hubs.
 - **How even the masters end up.** A ring that's on every shard has its masters shared equally, and a power law in random order has them within 5% of that. Other streams can be far less even: on the sorted one above, with no `max_lead`, shards were measured to have from 1,073 to 3,705 masters.
-- **Large streams.** The five in the table of mirrors, and a path of 2 million edges on 400,000 shards, are checked against the rules under a generous time limit. The table of times was measured by hand, and no test checks it or the use of memory.
+- **Large streams.** The five in the table of mirrors, and a path of 2 million edges on 400,000 shards, are checked against the rules under a generous time limit. The times were measured by hand, and no test checks them or the use of memory.
 - **Other types of node:** tuples, variants, lists, arrays, optionals, Frozen values, u8, Char and Bool.
 - **Orders:** that nodes get their local numbers and their masters in the order that they arrived, and that `replicas_of` goes by shard.
 - `node_count`, `mirror_count`, the numbers in a `Full`, writing a shard as bytes or JSON, and the example at the top of this page.
@@ -105,4 +108,4 @@ The rules for placing edges and masters are each proved one choice at a time. No
 The tests also compare every placement and every master with a slow model, and count degrees through a real gather and spread.
 
 ## What's checked at run time
-A `shard_count` or a `max_lead` below 1, a negative capacity, or a local number that a shard doesn't have, is a panic. A `Shard` that's read from bytes or JSON, or built by hand, isn't checked against the rules above.
+A `shard_count` or a `max_lead` below 1, a capacity, edge count or slack that's negative or above 2^56 (as `Int.max_value()` is), or a local number that a shard doesn't have, is a panic. A `Shard` that's read from bytes or JSON, or built by hand, isn't checked against the rules above.
