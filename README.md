@@ -87,7 +87,6 @@ The proofs are checked for three types of node: Int, Text, and a record that hol
 - No shard exceeds its capacity, or is more than `max_lead` ahead of another. An edge is refused only when every shard is at capacity, and then nothing changes.
 - Of the shards with room, an edge goes to one that needs the fewest new copies. Of those, it goes to one that copies the endpoint with more edges so far, then to the emptiest, and then to the first.
 - With no `max_lead`, every shard that's under its capacity has room, so nothing else keeps an edge from its endpoints.
-- If the emptiest shard already has each endpoint that's been seen before, choosing an edge's shard takes a fixed number of steps at most, however many shards there are.
 - A shard numbers just the nodes that its edges touch, once each, with no gaps.
 - Every node has exactly one master, on a shard that holds one of its edges, and all of its copies know which it is.
 - Taking the nodes one at a time, each copied node's master goes to the first of its shards that has the fewest masters so far. Nodes that are on just one shard count from the start.
@@ -101,6 +100,7 @@ The rules for placing edges and masters are each proved one choice at a time. No
 - **How few copies a whole graph needs.** A power law in random order needs less than a third of the mirrors that random placement does, on 8 or 32 shards. There are also bounds for a sorted power law, a star, a path and the followers of four hubs.
 - **How even the masters end up.** A ring that's on every shard has its masters shared equally, and a power law in random order has them within 5% of that. Other streams can be far less even: on the sorted one above, with no `max_lead`, shards were measured to have from 1,073 to 3,705 masters.
 - **Large streams.** The five in the table of mirrors, and a path of 2 million edges on 400,000 shards, are checked against the rules under a generous time limit. The times were measured by hand, and no test checks them or the use of memory.
+- **Hubs on many shards.** If the emptiest shard already has an edge's hubs, their other shards aren't searched.
 - **Other types of node:** tuples, variants, lists, arrays, optionals, Frozen values, u8, Char and Bool.
 - **Orders:** that nodes get their local numbers and their masters in the order that they arrived, and that `replicas_of` goes by shard.
 - `node_count`, `mirror_count`, the numbers in a `Full`, writing a shard as bytes or JSON, and the example at the top of this page.

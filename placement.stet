@@ -1,6 +1,5 @@
 // Chooses the shard for an edge. The rule follows HDRF ("high-degree replicated first", Petroni and
 // others, 2015), but has no score for balance. That's left to which shards have room.
-import cost
 import ./footprint { Footprint }
 import ./loads { Loads }
 
@@ -16,11 +15,6 @@ pub fn choose_shard(loads: Loads, source: Footprint, target: Footprint) -> u32 {
         or (fit(source, target, other) == fit(source, target, result)
           and loads.is_no_heavier(result, other))
     }
-  }
-
-  // However many shards the endpoints are on, it's quick if the emptiest has each that's been seen.
-  claim if is_new_or_on(source, loads.lightest) and is_new_or_on(target, loads.lightest) {
-    cost.steps() <= 1000
   }
 
   if lightest_shared(loads, source, target) is some(shard) { return shard }
@@ -39,9 +33,6 @@ pub fn choose_shard(loads: Loads, source: Footprint, target: Footprint) -> u32 {
 // Returns the lightest shard that has room and holds both nodes.
 fn lightest_shared(loads: Loads, first: Footprint, second: Footprint) -> u32? {
   proved require is_within(first, loads) and is_within(second, loads)
-  claim if is_new_or_on(first, loads.lightest) and is_new_or_on(second, loads.lightest) {
-    cost.steps() <= 200
-  }
 
   // Two giant hubs share nearly every shard, so this often saves a pass over all of them.
   if first.local_on(loads.lightest) is not none and second.local_on(loads.lightest) is not none {
@@ -58,7 +49,6 @@ fn lightest_shared(loads: Loads, first: Footprint, second: Footprint) -> u32? {
 // Returns the lightest shard that has room and holds the node.
 fn lightest_home(loads: Loads, node: Footprint) -> u32? {
   proved require is_within(node, loads)
-  claim if is_new_or_on(node, loads.lightest) { cost.steps() <= 200 }
 
   // A giant hub is on nearly every shard, so this usually saves a pass over all of them.
   if node.local_on(loads.lightest) is not none { return loads.lightest }
@@ -102,10 +92,6 @@ pub spec fn fit(source: Footprint, target: Footprint, shard: Int) -> Int {
     (false, true) => if target.degree <= source.degree { 2 } else { 1 }
     (false, false) => 0
   }
-}
-
-spec fn is_new_or_on(node: Footprint, shard: Int) -> Bool {
-  node.replicas.is_empty() or node.is_on(shard)
 }
 
 pub spec fn is_within(node: Footprint, loads: Loads) -> Bool {

@@ -33,9 +33,20 @@ test "a lead keeps shards even when the capacity is far too large" {
   expect sharder.finish().shards.map(shard => shard.edges.size) == [25, 20, 30, 20]
 }
 
+type Ends = two_hubs | one_hub_twice | hub_and_new | new_and_hub
+
 // A pass over all of a hub's shards for each edge would take this far past a test's limit on steps.
-test "edges between hubs that are on every shard don't search the shards" {
-  (source, target) = each((0, 1), (0, 0))
+test "an edge doesn't search its hubs' shards if they're on the emptiest" {
+  ends = each(Ends.all)
   var sharder = Sharder<Int>.new(10_000, 200, max_lead: 1)
-  for at in 0..2_000_000 { expect sharder.add(source, target).shard == at % 10_000 }
+  for at in 0..2_000_000 {
+    (source, target) = match ends {
+      :two_hubs => (-1, -2)
+      :one_hub_twice => (-1, -1)
+      :hub_and_new => (-1, at)
+      :new_and_hub => (at, -1)
+    }
+
+    expect sharder.add(source, target).shard == at % 10_000
+  }
 }
