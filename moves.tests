@@ -1,0 +1,25 @@
+type Target = u32 where it < 3
+
+fn place(shard: u32, position: Size) -> Place { Place { shard, position } }
+
+test "a new shard lists its edges by old shard, and then by old position" {
+  moves = from_targets([[1, 0, 1], [], [1, 2]])
+  expect moves.new_places
+    == [[place(1, 0), place(0, 0), place(1, 1)], [], [place(1, 2), place(2, 0)]]
+  expect moves.old_places == [[place(0, 1)], [place(0, 0), place(0, 2), place(2, 0)], [place(2, 1)]]
+  expect moves.moved_count == 3
+  expect moves.carry<Text>([["a", "b", "c"], [], ["d", "e"]]) == [["b"], ["a", "c", "d"], ["e"]]
+}
+
+test "each value is carried to its edge's new place" (rows: [List<Target>; 3]) {
+  targets = rows.map(row => row.map(target => u32(target)))
+  moves = from_targets(targets)
+  labels = List.filled_by(3, shard => List.filled_by(rows[shard].size, at => (shard, at)))
+  carried = moves.carry(labels)
+
+  expect carried.sum(row => row.size) == rows.sum(row => row.size)
+  for shard, places in moves.new_places {
+    expect places.map(to => to.shard) == targets[shard]
+    expect places.map(to => carried[to.shard][to.position]) == labels[shard]
+  }
+}
