@@ -27,6 +27,13 @@ pub fn Directory.new(shard_count: ShardCount) -> Directory<Node> {
   Directory { nodes: List.filled(shard_count, List<Node>()), footprints: Map() }
 }
 
+// Starts with no copies, like `new`, but takes these nodes to have arrived already, in this order.
+pub fn Directory.expecting(shard_count: ShardCount, arrivals: [Node]) -> Directory<Node> {
+  var footprints = Map<Node, Footprint>()
+  for node in arrivals { footprints[node] = Footprint.new() }
+  Directory { nodes: List.filled(shard_count, List<Node>()), footprints }
+}
+
 // A node that hasn't been seen has no edges and no replicas.
 pub fn Directory.footprint(self, node: Node) -> read Footprint {
   claim result.degree == @degree(node)
