@@ -1,0 +1,96 @@
+// The shape of a whole graph, without its shards, its directions or its nodes' names.
+import ./shard { Shard }
+
+// Edges are numbered by shard and then by position. Each is a link at both of its nodes, though a
+// loop is just one. A node's links are those from `starts[node]` up to `starts[node + 1]`.
+pub type Adjacency {
+  pub readonly edge_count: Size,
+  pub readonly starts: List<Size>,
+  pub readonly neighbors: List<u32>,
+  pub readonly edges: List<Size>,
+}
+
+// A connected part of the graph. `fringe` is one of its nodes with the fewest links.
+pub data Component { edge_count: Size, fringe: u32 }
+
+pub fn Adjacency.of<Node: Owned>(shards: [Shard<Node>]) -> Adjacency {
+  (node_count, numbers) = number_nodes(shards)
+
+  var starts = List.filled(node_count + 1, Size(0))
+  for_each_link(shards, numbers, (node, _, _) => { starts[Int(node) + 1] += 1 })
+  for node in 0..node_count { starts[node + 1] += starts[node] }
+
+  var neighbors = List.filled(starts[node_count], u32(0))
+  var edges = List.filled(starts[node_count], Size(0))
+  var free = copy starts
+  for_each_link(shards, numbers, (node, neighbor, edge) => {
+    neighbors[free[node]] = neighbor
+    edges[free[node]] = edge
+    free[node] += 1
+  })
+
+  Adjacency { edge_count: shards.sum(shard => shard.edges.size), starts, neighbors, edges }
+}
+
+// Numbers the nodes by where their masters are. Returns how many there are, and the number of each
+// node on each shard.
+fn number_nodes<Node: Owned>(shards: [Shard<Node>]) -> (Size, List<List<u32>>) {
+  var numbers = shards.map(shard => List.filled(shard.nodes.size, u32(0)))
+  var count = 0
+  for index, shard in shards {
+    for local in 0..shard.nodes.size {
+      if not shard.is_master(local) { continue }
+      numbers[index][local] = u32(count)
+      count += 1
+    }
+  }
+
+  (count, shards.map(shard => shard.masters.map(master => numbers[master.shard][master.local])))
+}
+
+// Calls `visit` with a node, its neighbor and the edge between them.
+fn for_each_link<Node: Owned>(
+  shards: [Shard<Node>],
+  numbers: [List<u32>],
+  visit: fn(u32, u32, Size),
+) {
+  var number = 0
+  for index, shard in shards {
+    for edge in shard.edges {
+      source = numbers[index][edge.source]
+      target = numbers[index][edge.target]
+      visit(source, target, number)
+      if target != source { visit(target, source, number) }
+      number += 1
+    }
+  }
+}
+
+pub fn Adjacency.node_count(self) -> Size { @starts.size - 1 }
+
+pub fn Adjacency.link_count(self, node: Size) -> Size { @starts[node + 1] - @starts[node] }
+
+pub fn Adjacency.components(self) -> List<Component> {
+  var components = List<Component>()
+  var is_seen = List.filled(@node_count(), false), pending = List<u32>()
+  for first in 0..@node_count() {
+    if is_seen[first] { continue }
+
+    var component = Component { edge_count: 0, fringe: u32(first) }
+    is_seen[first] = true
+    pending.push(u32(first))
+    while pending.pop() is some(node) {
+      if @link_count(node) < @link_count(component.fringe) { component.fringe = node }
+      for neighbor in @neighbors[@starts[node]..@starts[Int(node) + 1]] {
+        if neighbor >= node { component.edge_count += 1 }
+        if is_seen[neighbor] { continue }
+        is_seen[neighbor] = true
+        pending.push(neighbor)
+      }
+    }
+
+    components.push(component)
+  }
+
+  components
+}

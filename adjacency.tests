@@ -1,0 +1,24 @@
+import ./edgeshard { Sharder }
+
+// The first shard gets four edges, and has the masters of a, b and c.
+fn sample() -> Adjacency {
+  var sharder = Sharder<Text>.new(2, 4)
+  for (source, target) in [("a", "b"), ("b", "a"), ("a", "a"), ("b", "c"), ("b", "d"), ("e", "e")] {
+    sharder.add(source, target)
+  }
+
+  Adjacency.of(sharder.finish().shards)
+}
+
+test "a node's copies are joined, a repeat is a link of its own, and a loop is one link" {
+  graph = sample()
+  expect graph.edge_count == 6 and graph.node_count() == 5
+  expect graph.starts == [0, 3, 7, 8, 9, 10]
+  expect graph.neighbors == [1, 1, 0, 0, 0, 2, 3, 1, 1, 4]
+  expect graph.edges == [0, 1, 2, 0, 1, 3, 4, 3, 4, 5]
+}
+
+test "a component counts each of its edges once, and names a node with the fewest" {
+  expect sample().components()
+    == [Component { edge_count: 5, fringe: 3 }, Component { edge_count: 1, fringe: 4 }]
+}
