@@ -6,6 +6,7 @@ import ./directory { Directory }
 import ./exchange
 import ./footprint { Footprint }
 import ./loads { Loads }
+import ./moves
 import ./partition
 import ./placement
 import ./shard as shards
@@ -18,6 +19,8 @@ pub type Phase = shards.Phase
 pub type ExchangeLists = exchange.ExchangeLists
 pub type Shard<Node: Owned> = shards.Shard<Node>
 pub type Partition<Node: Key + Copy + Owned> = partition.Partition<Node>
+pub type Place = moves.Place
+pub type Moves = moves.Moves
 
 // Where an edge went. It's final, so the edge can be sent on to its shard at once.
 pub data Placement { shard: u32, edge: Edge }

@@ -1,11 +1,15 @@
 // The finished shards of a graph.
 part improving
 
+import ./adjacency { Adjacency }
 import ./directory { Directory }
 import ./exchange { correspond, list_masters, list_mirrors, are_mirror_lists }
 import ./footprint { Footprint, Replica }
+import ./growth
 import ./masters { are_spread, choose_masters }
 import ./moves { Moves, Place }
+import ./numbering
+import ./packing { Bounds }
 import ./shard { Edge, Shard, has_edge_at, is_compact, lists_match }
 
 pub type Partition<Node: Key + Copy + Owned> {
