@@ -11,11 +11,13 @@ fn sharded(shard_count: Int, edges: [(Int, Int)]) -> Partition<Int> {
   sharder.finish()
 }
 
+fn check_against_model(shard_count: Int, edges: [(Int, Int)]) {
+  check_masters(sharded(shard_count, edges), edges)
+}
+
 // Nodes that have no choice go first, and then the rest in the order that they arrived. Each takes
 // the first of its shards that has the fewest masters.
-fn check_against_model(shard_count: Int, edges: [(Int, Int)]) {
-  graph = sharded(shard_count, edges)
-
+pub fn check_masters(graph: Partition<Int>, edges: [(Int, Int)]) {
   var nodes = List<Int>()
   for (source, target) in edges {
     _ = nodes.push_unique(source)

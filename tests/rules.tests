@@ -13,7 +13,17 @@ fn check_rules<Node: Key + Copy + Owned>(shard_count: Int, capacity: Int, edges:
   }
 
   graph = sharder.finish()
-  expect graph.shards.size == shard_count
+  check_partition(graph, capacity, placed)
+}
+
+// `placed` has the edges that each shard should have, in order.
+pub fn check_partition<Node: Key + Copy + Owned>(
+  graph: Partition<Node>,
+  capacity: Int,
+  placed: [List<(Node, Node)>],
+) {
+  edges = placed.flat_map(row => row)
+  expect graph.shards.size == placed.size
   for index, shard in graph.shards {
     expect shard.index == index and shard.edges.size <= capacity
     expect shard.edges.map(edge => (shard.nodes[edge.source], shard.nodes[edge.target]))
@@ -126,6 +136,14 @@ fn check_names<Node: Key + Copy + Owned>(names: [Node], picks: [(Name, Name)]) {
     shard = graph.shards[index]
     expect shard.nodes == plain.nodes.map(number => names[number])
     expect shard.edges == plain.edges and shard.masters == plain.masters
+  }
+
+  (better, moves) = graph.improve()
+  (better_numbered, numbered_moves) = sharded<Int>(3, capacity, numbered).improve()
+  expect moves == numbered_moves
+  for index, plain in better_numbered.shards {
+    expect better.shards[index].nodes == plain.nodes.map(number => names[number])
+    expect better.shards[index].masters == plain.masters
   }
 
   for number, name in names {
