@@ -6,9 +6,10 @@ import ./shard { Shard }
 pub type Adjacency {
   pub readonly edge_count: Size,
   pub readonly starts: List<Size>,
-  pub readonly neighbors: List<u32>,
-  pub readonly edges: List<Size>,
+  pub readonly links: List<Link>,
 }
+
+pub data Link { neighbor: u32, edge: Size }
 
 // A connected part of the graph. `fringe` is one of its nodes with the fewest links.
 pub data Component { edge_count: Size, fringe: u32 }
@@ -17,19 +18,23 @@ pub fn Adjacency.of<Node: Owned>(shards: [Shard<Node>]) -> Adjacency {
   (node_count, numbers) = number_nodes(shards)
 
   var starts = List.filled(node_count + 1, Size(0))
-  for_each_link(shards, numbers, (node, _, _) => { starts[Int(node) + 1] += 1 })
+  for_each_link(shards, numbers, (node, _) => { starts[Int(node) + 1] += 1 })
   for node in 0..node_count { starts[node + 1] += starts[node] }
 
-  var neighbors = List.filled(starts[node_count], u32(0))
-  var edges = List.filled(starts[node_count], Size(0))
+  var links = List.filled(starts[node_count], Link { neighbor: 0, edge: 0 })
   var free = copy starts
-  for_each_link(shards, numbers, (node, neighbor, edge) => {
-    neighbors[free[node]] = neighbor
-    edges[free[node]] = edge
+  for_each_link(shards, numbers, (node, link) => {
+    links[free[node]] = link
     free[node] += 1
   })
 
-  Adjacency { edge_count: shards.sum(shard => shard.edges.size), starts, neighbors, edges }
+  // An edge's repeats are kept together, so that a shard takes them all before it copies more
+  // nodes.
+  for node in 0..node_count {
+    links[starts[node]..starts[node + 1]].sort_by_int(link => link.neighbor)
+  }
+
+  Adjacency { edge_count: shards.sum(shard => shard.edges.size), starts, links }
 }
 
 // Numbers the nodes by where their masters are. Returns how many there are, and the number of each
@@ -48,19 +53,14 @@ fn number_nodes<Node: Owned>(shards: [Shard<Node>]) -> (Size, List<List<u32>>) {
   (count, shards.map(shard => shard.masters.map(master => numbers[master.shard][master.local])))
 }
 
-// Calls `visit` with a node, its neighbor and the edge between them.
-fn for_each_link<Node: Owned>(
-  shards: [Shard<Node>],
-  numbers: [List<u32>],
-  visit: fn(u32, u32, Size),
-) {
+fn for_each_link<Node: Owned>(shards: [Shard<Node>], numbers: [List<u32>], visit: fn(u32, Link)) {
   var number = 0
   for index, shard in shards {
     for edge in shard.edges {
       source = numbers[index][edge.source]
       target = numbers[index][edge.target]
-      visit(source, target, number)
-      if target != source { visit(target, source, number) }
+      visit(source, Link { neighbor: target, edge: number })
+      if target != source { visit(target, Link { neighbor: source, edge: number }) }
       number += 1
     }
   }
@@ -81,7 +81,8 @@ pub fn Adjacency.components(self) -> List<Component> {
     pending.push(u32(first))
     while pending.pop() is some(node) {
       if @link_count(node) < @link_count(component.fringe) { component.fringe = node }
-      for neighbor in @neighbors[@starts[node]..@starts[Int(node) + 1]] {
+      for link in @links[@starts[node]..@starts[Int(node) + 1]] {
+        neighbor = link.neighbor
         if neighbor >= node { component.edge_count += 1 }
         if is_seen[neighbor] { continue }
         is_seen[neighbor] = true

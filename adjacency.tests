@@ -14,8 +14,8 @@ test "a node's copies are joined, a repeat is a link of its own, and a loop is o
   graph = sample()
   expect graph.edge_count == 6 and graph.node_count() == 5
   expect graph.starts == [0, 3, 7, 8, 9, 10]
-  expect graph.neighbors == [1, 1, 0, 0, 0, 2, 3, 1, 1, 4]
-  expect graph.edges == [0, 1, 2, 0, 1, 3, 4, 3, 4, 5]
+  expect graph.links.map(link => link.neighbor) == [0, 1, 1, 0, 0, 2, 3, 1, 1, 4]
+  expect graph.links.map(link => link.edge) == [2, 0, 1, 0, 1, 3, 4, 3, 4, 5]
 }
 
 test "a component counts each of its edges once, and names a node with the fewest" {

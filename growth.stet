@@ -1,7 +1,7 @@
 // Grows each new shard as one piece of the graph. This follows neighbor expansion (Zhang and
 // others, 2017), but takes a node's edges one at a time, so that a hub doesn't bring in all its
 // neighbors.
-import ./adjacency { Adjacency }
+import ./adjacency { Adjacency, Link }
 import ./packing { Bounds }
 
 // There are fewer than 2^32 shards, so none has this number.
@@ -99,12 +99,12 @@ fn Grower.next_seed(edit self) -> u32 {
 
 // Takes one more of a member's edges.
 fn Grower.expand(edit self, graph: Adjacency, node: u32) {
-  var link = @nodes[node].next_link
-  while @targets[graph.edges[link]] != no_shard { link += 1 }
-  @nodes[node].next_link = link + 1
+  var at = @nodes[node].next_link
+  while @targets[graph.links[at].edge] != no_shard { at += 1 }
+  @nodes[node].next_link = at + 1
 
-  neighbor = graph.neighbors[link]
-  @take_edge(graph.edges[link], node, neighbor)
+  Link { neighbor, edge } = graph.links[at]
+  @take_edge(edge, node, neighbor)
   @enqueue(node)
   if @latest_shards[neighbor] == @shard { @enqueue(neighbor) } else { @join(graph, neighbor) }
 }
@@ -118,11 +118,11 @@ fn Grower.join(edit self, graph: Adjacency, node: u32) {
   first = @nodes[node].next_link
   end = min(graph.starts[Int(node) + 1], first + @budget / budget_shares + free_links)
   @budget = max(@budget - (end - first), 0)
-  for link in first..end {
-    neighbor = graph.neighbors[link]
-    if @latest_shards[neighbor] != @shard or @targets[graph.edges[link]] != no_shard { continue }
+  for link in graph.links[first..end] {
+    Link { neighbor, edge } = link
+    if @latest_shards[neighbor] != @shard or @targets[edge] != no_shard { continue }
     if @room == 0 { break }
-    @take_edge(graph.edges[link], node, neighbor)
+    @take_edge(edge, node, neighbor)
     @enqueue(neighbor)
   }
 

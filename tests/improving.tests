@@ -108,3 +108,10 @@ test "separate rings that fit the shards exactly need no mirrors" {
   rng.shuffle(edit stream)
   expect checked_improvement(sharded(4, 20, no_lead, stream), stream).mirror_count() == 0
 }
+
+test "the repeats of an edge share a shard, so a shard needs few nodes" {
+  var rng = random.new(5)
+  stream = List.filled_by(20_000, _ => (rng.below(10), rng.below(10)))
+  (better, _) = sharded(500, 40, no_lead, stream).improve()
+  expect better.mirror_count() < 1100
+}
