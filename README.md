@@ -68,6 +68,20 @@ These are the mirrors for about a million edges, with 5% slack, and test/large_s
 | Power law, sorted by source | 32 | 360,228 | 221,190 |
 | A grid 1,000 wide, row by row | 32 | 45,122 | 474,810 |
 
+## Improving a partition
+The mirrors that a stream gets depend on its order. `graph.improve()` deals the edges out again with the whole graph in view, and returns a new partition and a record of where each edge went.
+
+It either has fewer mirrors than the old one, though maybe not the fewest possible, or it equals the old one and no edge has moved. No shard ends with more edges than the old fullest had, or fewer than the old emptiest had, and it works when every shard is full.
+
+| Graph | Shards | Mirrors before | After |
+|-|-:|-:|-:|
+| A grid of 500 by 500, shuffled | 16 | 256,782 | 3,010 |
+| 50,000 members in groups of 100, and 50 hubs | 16 | 159,272 | 11,221 |
+| 250,000 followers of 4 hubs, shuffled | 8 | 218,357 | 33 |
+| Power law, in random order | 32 | 187,474 | 105,225 |
+
+Those were streamed with 5% slack and no `max_lead`, and test/large_improved.sh checks them.
+
 ## Size and speed
 The whole graph is kept in memory, and can have up to 2^32 - 1 nodes. An edge takes longer the more shards its endpoints are on, which shows with giant hubs on thousands of shards. On 8,192 shards, 2 million edges take 0.3 s as a path, 4 s as a star, and 20 s as the followers of 4 hubs in order with a `max_lead`.
 

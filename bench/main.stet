@@ -1,5 +1,6 @@
 // Times the package on a graph with giant hubs, and compares its copies with placing each edge at
-// random. Its arguments are the numbers of edges and shards, and the slack as a percentage.
+// random. Then it times improving that. Its arguments are the numbers of edges and shards, and the
+// slack as a percentage.
 import edgeshard { ShardCount, Sharder }
 import ./streams
 
@@ -22,6 +23,11 @@ fn run(edge_count: Size, shard_count: ShardCount, slack_percent: Size) {
   copies = 1.0 + F64(graph.mirror_count()) / F64(graph.node_count())
   baseline = 1.0 + F64(streams.mirrors_at_random(edges, shard_count)) / F64(graph.node_count())
   Console.print("{copies.to_fixed(2)} copies a node, against {baseline.to_fixed(2)} at random")
+
+  improving = Clock.monotonic()
+  (better, moves) = graph.improve()
+  Console.print("improved in {Clock.monotonic() - improving}, moving {moves.moved_count} edges")
+  Console.print("{graph.mirror_count()} mirrors before, and {better.mirror_count()} after")
 }
 
 fn main() -> u8 {

@@ -23,10 +23,27 @@ pub fn followers_in_order(follower_count: Size) -> List<(Int, Int)> {
 
 // The same edges, in random order.
 pub fn followers(follower_count: Size, seed: u64) -> List<(Int, Int)> {
+  shuffled(followers_in_order(follower_count), seed)
+}
+
+pub fn shuffled(take edges: List<(Int, Int)>, seed: u64) -> List<(Int, Int)> {
   var rng = random.new(seed)
-  var edges = followers_in_order(follower_count)
   rng.shuffle(edit edges)
   edges
+}
+
+// 50,000 members are in groups of 100. Each of 480,000 edges starts at one, and ends at one of 50
+// hubs 15% of the time, at any member 2% of the time, and otherwise in the same group.
+pub fn groups(seed: u64) -> List<(Int, Int)> {
+  var rng = random.new(seed)
+  List.filled_by(480_000, _ => {
+    member = rng.below(50_000)
+    match rng.below(100) {
+      0..=14 => (member, 50_000 + rng.below(50))
+      15..=16 => (member, rng.below(50_000))
+      else => (member, member / 100 * 100 + rng.below(100))
+    }
+  })
 }
 
 // Row by row, each point arrives with its edges to the points on its left and above it.

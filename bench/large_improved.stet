@@ -1,0 +1,79 @@
+// Improves large partitions, checks the results against the rules, and prints their mirrors.
+import edgeshard { Moves, Partition, ShardCount, Sharder, capacity_for }
+import ./checks { check, check_partition }
+import ./streams { shuffled }
+
+fn sharded<Node: Key + Copy + Owned>(
+  edges: [(Node, Node)],
+  shard_count: ShardCount,
+  slack_percent: Size,
+) -> Partition<Node> {
+  var sharder = Sharder<Node>.new(shard_count, capacity_for(edges.size, shard_count, slack_percent))
+  for (source, target) in edges { sharder.add(source, target) }
+  sharder.finish()
+}
+
+fn checked_improvement(graph: Partition<Int>) -> (Partition<Int>, Moves) {
+  (better, moves) = graph.improve()
+  check(better.mirror_count() < graph.mirror_count() or moves.moved_count == 0, "never worse")
+
+  loads = graph.shards.map(shard => shard.edges.size).sorted()
+  check(
+    better.shards.all(shard => loads[0] <= shard.edges.size <= loads[loads.size - 1]),
+    "never less even",
+  )
+
+  var placed = List.filled(graph.shards.size, List<(Int, Int)>())
+  var flows = Map<(u32, u32), Int>()
+  for shard in graph.shards {
+    for position, edge in shard.edges {
+      to = moves.new_places[shard.index][position]
+      check(to.position == placed[to.shard].size, "edges are in order of their old places")
+      placed[to.shard].push((shard.nodes[edge.source], shard.nodes[edge.target]))
+      flows.increment((shard.index, to.shard))
+    }
+  }
+
+  for (a, b), count in flows {
+    staying = (flows.get((a, a)) else 0) + (flows.get((b, b)) else 0)
+    check(count + (flows.get((b, a)) else 0) <= staying, "no needless moves")
+  }
+
+  check_partition(better, placed)
+  (better, moves)
+}
+
+// Prints a row of the README's table.
+fn report(stream: Str, shard_count: ShardCount, most_mirrors: Int, edges: [(Int, Int)]) {
+  graph = sharded<Int>(edges, shard_count, slack_percent: 5)
+  (better, moves) = checked_improvement(graph)
+  check(better.mirror_count() <= most_mirrors, "worth the wait")
+
+  (without_slack, _) = checked_improvement(sharded<Int>(edges, shard_count, slack_percent: 0))
+  check(without_slack.mirror_count() <= most_mirrors, "worth the wait on full shards")
+
+  renamed = edges.map(((source, target)) => (other_name(source), other_name(target)))
+  check(sharded<Text>(renamed, shard_count, slack_percent: 5).improve().1 == moves, "any names")
+
+  before = graph.mirror_count().with_commas()
+  Console.print("| {stream} | {shard_count} | {before} | {better.mirror_count().with_commas()} |")
+}
+
+// Multiplying by an odd number scrambles the order of the names, and keeps them distinct.
+fn other_name(node: Int) -> Text { "n{u32(node) *% 2_654_435_761}" }
+
+fn main() {
+  report("A grid of 500 by 500, shuffled", 16, 10_000, shuffled(streams.grid(500, 500), 1))
+  report("50,000 members in groups of 100, and 50 hubs", 16, 20_000, streams.groups(1))
+  report("250,000 followers of 4 hubs, shuffled", 8, 1000, streams.followers(250_000, 1))
+  report("Power law, in random order", 32, 140_000, streams.power_law(1_000_000, 1))
+
+  // These would run out of time if the work grew with the square of the shards, or if each shard
+  // searched all of its hubs' edges.
+  path = shuffled(List.filled_by(2_000_000, step => (step, step + 1)), 1)
+  (runs, _) = checked_improvement(sharded<Int>(path, 400_000, slack_percent: 0))
+  check(runs.mirror_count() == 399_999, "a path is only cut where a shard fills")
+
+  hubs = sharded<Int>(streams.followers(500_000, 1), 50_000, slack_percent: 0)
+  check(checked_improvement(hubs).0.mirror_count() <= 4 * 50_000, "only hubs are copied")
+}
