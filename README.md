@@ -1,5 +1,5 @@
 # edgeshard
-Splits a stream of edges into balanced shards, for graphs whose hubs are too large to divide by node. Each edge goes where its endpoints already live, and if one has to be copied, it's the better-connected one. Every node then gets one *master* copy, and its other copies are *mirrors*. Each shard gets a compact local graph, and lists for gathering values to masters and spreading them back.
+Splits a stream of edges into balanced shards, for graphs whose hubs are too large to divide by node. Each edge goes where its endpoints already live, and if one has to be copied, it's the better-connected one, which has had more edges so far. Every node then gets one *master* copy, and its other copies are *mirrors*. Each shard gets a compact local graph, and lists for gathering values to masters and spreading them back. A finished partition can be improved, so that it has fewer mirrors.
 
 Add it to a Stet project with `stet add PATH/TO/THIS/FOLDER graphs/edgeshard`.
 
@@ -34,18 +34,19 @@ demo/main.stet goes on to run a whole gather and spread. A node can be any value
 |-|-|
 | `capacity_for(edge_count, shard_count, slack_percent = 0)` | Returns a capacity that fits that many edges. |
 | `Sharder<Node>.new(shard_count, capacity, max_lead)` | Starts a stream. The capacity is the most edges that a shard may hold, and `max_lead` is optional. |
-| `sharder.add(source, target)` | Places an edge, and returns its shard and local numbers, which never change. It fails with `Full` if every shard is. Loops and repeated edges are kept. |
+| `sharder.add(source, target)` | Places an edge, and returns its shard and local numbers, which never change in this partition. It fails with `Full` if every shard is. Loops and repeated edges are kept. |
 | `sharder.finish()` | Picks the masters, builds the lists, and returns a `Partition`. |
 | `graph.shards` | The shards, in order. |
 | `graph.master_of(node)`, `graph.replicas_of(node)` | Find a node's master or all of its copies, each as a shard and a local number. |
 | `graph.node_count()`, `graph.mirror_count()` | Count the nodes, and the values that one gather or spread sends. |
+| `graph.improve()` | Returns a new partition with fewer mirrors if it finds one, and the `Moves` that say where each edge went. |
 
 A `Shard` is plain data, which can be written as bytes or JSON if its nodes can.
 
 | In a shard | What it is |
 |-|-|
 | `nodes` | The node that each local number stands for. |
-| `edges` | Pairs of local numbers, in the order that they were added. To keep weights, push each onto a list for the shard that `add` returned. |
+| `edges` | Pairs of local numbers, in the order that they were added, unless the partition was improved. To keep weights, push each onto a list for the shard that `add` returned. |
 | `masters`, `is_master(local)` | Where each local node's master is. |
 | `sends(phase)`, `receives(phase)` | For `:gather` or `:spread`, a Map from each peer to the local numbers of the values in its message. A peer with nothing to exchange is left out. |
 
@@ -71,7 +72,59 @@ These are the mirrors for about a million edges, with 5% slack, and test/large_s
 ## Improving a partition
 The mirrors that a stream gets depend on its order. `graph.improve()` deals the edges out again with the whole graph in view, and returns a new partition and a record of where each edge went.
 
-It either has fewer mirrors than the old one, though maybe not the fewest possible, or it equals the old one and no edge has moved. No shard ends with more edges than the old fullest had, or fewer than the old emptiest had, and it works when every shard is full.
+```stet
+import graphs/edgeshard { Sharder }
+
+fn main() {
+  edges = [(1, 2, 0.5), (6, 7, 1.5), (4, 5, 2.5), (2, 3, 3.5), (5, 6, 4.5), (3, 4, 5.5)]
+
+  var sharder = Sharder<Int>.new(2, edgeshard.capacity_for(edges.size, 2))
+  var old_weights = List.filled(2, List<F64>())
+  for (source, target, weight) in edges {
+    old_weights[sharder.add(source, target).shard].push(weight)
+  }
+
+  streamed = sharder.finish()
+  (graph, moves) = streamed.improve()
+  weights = moves.carry(old_weights)
+
+  Console.print("mirrors: {streamed.mirror_count()} before, {graph.mirror_count()} after")
+  Console.print("{moves.moved_count} edges changed shard")
+  for shard in graph.shards {
+    for position, edge in shard.edges {
+      (source, target) = (shard.nodes[edge.source], shard.nodes[edge.target])
+      Console.print("shard {shard.index}: {source}-{target} weighs {weights[shard.index][position]}")
+    }
+  }
+}
+```
+```text
+mirrors: 3 before, 1 after
+2 edges changed shard
+shard 0: 1-2 weighs 0.5
+shard 0: 2-3 weighs 3.5
+shard 0: 3-4 weighs 5.5
+shard 1: 4-5 weighs 2.5
+shard 1: 6-7 weighs 1.5
+shard 1: 5-6 weighs 4.5
+```
+
+**The shard and local numbers that `add` gave during the stream hold only for the old partition.** Find an edge's new place in the record, and a node's new numbers with `replicas_of`.
+
+- The result has fewer mirrors, though maybe not the fewest possible. Otherwise it equals the old partition, and no edge has moved. It can be improved again.
+- No shard ends with more edges than the old fullest had, or fewer than the old emptiest had. It needs no slack.
+- The new shards are numbered so that swapping two wouldn't leave more edges where they were. Even so, most edges of a shuffled stream change shard, so improve before you ship them if you can.
+- A new shard lists its edges by old shard and then by old position, and numbers its nodes as those edges first touch them.
+- The same partition always gives the same result, whatever its nodes are called.
+
+| In the record | What it is |
+|-|-|
+| `new_places[shard][position]` | The new `Place`, a shard and a position in its `edges`, of the edge that was there. |
+| `old_places[shard][position]` | The old `Place` of the edge that's there now. |
+| `moved_count` | How many edges changed shard. |
+| `carry(values)` | Takes a list for each old shard with a value for each edge, and returns the lists for the new shards. |
+
+These were streamed with 5% slack and no `max_lead`, and then improved once. test/large_improved.sh checks them:
 
 | Graph | Shards | Mirrors before | After |
 |-|-:|-:|-:|
@@ -79,8 +132,6 @@ It either has fewer mirrors than the old one, though maybe not the fewest possib
 | 50,000 members in groups of 100, and 50 hubs | 16 | 159,272 | 11,221 |
 | 250,000 followers of 4 hubs, shuffled | 8 | 218,357 | 33 |
 | Power law, in random order | 32 | 187,474 | 105,225 |
-
-Those were streamed with 5% slack and no `max_lead`, and test/large_improved.sh checks them.
 
 ## Size and speed
 The whole graph is kept in memory, and can have up to 2^32 - 1 nodes. An edge takes longer the more shards its endpoints are on, which shows with giant hubs on thousands of shards. On 8,192 shards, 2 million edges take 0.3 s as a path, 4 s as a star, and 20 s as the followers of 4 hubs in order with a `max_lead`.
@@ -93,6 +144,17 @@ bench/main.stet times a power-law graph, and compares it with placing edges at r
 | 10 million | 1 million | 64 | 5 s | 3.3 | 9.5 |
 | 10 million | 1 million | 1,024 | 10 s | 4.9 | 14.0 |
 | 50 million | 5 million | 64 | 40 s | 3.3 | 9.5 |
+
+The benchmark then improves the partition, on one core too. At its peak, improving takes about 50 to 80 more bytes an edge with Ints for nodes, and the record keeps at least 32 of those. The memory here is the peak of a program that streams these edges and keeps only the partitions.
+
+| Edges | Shards | Mirrors before | After | Time to improve | Memory without improving | With it |
+|-:|-:|-:|-:|-:|-:|-:|
+| 10 million | 8 | 1,074,728 | 500,224 | 7 s | 0.2 GB | 0.7 GB |
+| 10 million | 64 | 2,284,248 | 1,382,019 | 10 s | 0.3 GB | 1.0 GB |
+| 10 million | 1,024 | 3,888,430 | 2,882,906 | 25 s | 0.5 GB | 1.3 GB |
+| 50 million | 64 | 11,407,725 | 6,895,691 | 66 s | 1.5 GB | 4.5 GB |
+
+Improving 2 million edges takes under a second as a star or the followers of 4 hubs on 8,192 shards, and about 3 s as a path on 400,000.
 
 ## What's proved
 The proofs are checked for three types of node: Int, Text, and a record that holds a tuple, an optional and a list. Other types run the same code, but aren't proved.

@@ -1,18 +1,26 @@
 #!/bin/sh
-# Adds the package to a new project as a user would, and runs the README's example there.
+# Adds the package to a new project as a user would, and runs the README's examples there.
 set -eu
 
 package=$PWD
 work=$(mktemp -d)
 trap 'rm -rf "$work"' EXIT
 
-# Prints the README's block of code in a language.
-block() { sed -n "/^\`\`\`$1\$/,/^\`\`\`\$/p" "$package/README.md" | sed '1d; $d'; }
+# Prints the README's first or second block of code in a language.
+block() {
+  awk -v fence="\`\`\`$1" -v wanted="$2" '
+    $0 == "```" { inside = 0 }
+    inside { print }
+    $0 == fence { inside = ++seen == wanted }
+  ' "$package/README.md"
+}
 
 stet new "$work/user" tool empty
 cd "$work/user"
 stet add "$package" graphs/edgeshard
-block stet >src/main.stet
-stet build -o "$work/example"
-"$work/example" >"$work/printed"
-block text | diff - "$work/printed"
+for example in 1 2; do
+  block stet $example >src/main.stet
+  stet build -o "$work/example"
+  "$work/example" >"$work/printed"
+  block text $example | diff - "$work/printed"
+done
