@@ -36,8 +36,9 @@ pub fn from_targets(targets: [List<u32>]) -> Moves {
 // Takes a list for each old shard, with a value for each of its edges, such as a weight. Returns
 // the same for the new shards.
 pub fn Moves.carry<T: Copy + Owned>(self, values: [List<T>]) -> List<List<T>> {
-  require values.size == @new_places.size
-  require every shard, row in values { row.size == @new_places[shard].size }
+  if values.map(row => row.size) != @new_places.map(row => row.size) {
+    panic("each old shard needs a list with one value for each of its edges")
+  }
 
   @old_places.map(places => places.map(place => values[place.shard][place.position]))
 }
