@@ -29,8 +29,16 @@ pub fn Directory.new(shard_count: ShardCount) -> Directory<Node> {
 
 // Starts with no copies, like `new`, but takes these nodes to have arrived already, in this order.
 pub fn Directory.expecting(shard_count: ShardCount, arrivals: [Node]) -> Directory<Node> {
+  claim result.nodes.size == shard_count
+  claim every nodes in result.nodes { nodes.is_empty() }
+
   var footprints = Map<Node, Footprint>()
-  for node in arrivals { footprints[node] = Footprint.new() }
+  for node in arrivals {
+    invariant every _, footprint in footprints { footprint.replicas.is_empty() }
+
+    footprints[node] = Footprint.new()
+  }
+
   Directory { nodes: List.filled(shard_count, List<Node>()), footprints }
 }
 

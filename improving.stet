@@ -5,21 +5,50 @@ part of partition
 // If it finds none, it returns this one, and no edge has moved. No shard ends with more edges than
 // the fullest has now, or fewer than the emptiest.
 pub fn Partition.improve(self) -> (Partition<Node>, Moves) {
+  spec after = result.0
+  spec record = result.1
+
+  // It's never worse.
+  claim after.mirror_count() < @mirror_count()
+    or (identical(after, self) and moves.stays_put(record))
+
+  // It's never less even.
+  claim after.shards.size == @shards.size
+  claim every shard in after.shards {
+    (any emptier in @shards { emptier.edges.size <= shard.edges.size })
+      and any fuller in @shards { shard.edges.size <= fuller.edges.size }
+  }
+
+  // The record has every old place and every new one, and each edge arrives as it left.
+  claim has_every_place(record.new_places, @shards)
+    and has_every_place(record.old_places, after.shards)
+  claim every shard, places in record.new_places {
+    every position, to in places {
+      are_same_edge(@shards[shard], position, after.shards[to.shard], to.position)
+    }
+  }
+
+  // Swapping the numbers of two new shards wouldn't leave more edges where they were.
+  claim has_no_needless_moves(record)
+
   if @mirror_count() > 0 {
     bounds = @load_bounds()
-    record = moves.from_targets(numbering.renumbered(@proposed_targets(bounds)))
-    if not record.old_places.all(places => bounds.least <= places.size <= bounds.most) {
+    proposal = moves_for(@proposed_targets(bounds))
+    if not proposal.old_places.all(places => bounds.least <= places.size <= bounds.most) {
       panic("the new shards were grown within the bounds")
     }
 
-    improved = @rearranged(record)
-    if improved.mirror_count() < @mirror_count() { return (improved, record) }
+    improved = @rearranged(proposal)
+    if improved.mirror_count() < @mirror_count() { return (improved, proposal) }
   }
 
-  (self, moves.from_targets(@shards.map(shard => List.filled(shard.edges.size, shard.index))))
+  (self, moves.in_place(@shards.map(shard => shard.edges.size)))
 }
 
 fn Partition.load_bounds(self) -> Bounds {
+  claim any shard in @shards { shard.edges.size == result.least }
+  claim any shard in @shards { shard.edges.size == result.most }
+
   loads = @shards.map(shard => shard.edges.size)
   Bounds {
     least: loads.min() else panic("there's a shard"),
@@ -29,6 +58,9 @@ fn Partition.load_bounds(self) -> Bounds {
 
 // Returns a new shard for each edge, laid out as the old shards' edges are.
 fn Partition.proposed_targets(self, bounds: Bounds) -> List<List<u32>> {
+  claim result.size == @shards.size
+  claim every index, row in result { row.size == @shards[index].edges.size }
+
   targets = growth.grow_shards(Adjacency.of(@shards), @shards.size, bounds)
 
   var rows = List<List<u32>>(), start = 0
@@ -40,14 +72,47 @@ fn Partition.proposed_targets(self, bounds: Bounds) -> List<List<u32>> {
   rows
 }
 
+// Returns the moves to these new shards, once those have been given their numbers.
+fn moves_for(targets: [List<u32>]) -> Moves {
+  proved require targets.size < 1 << 32
+  claim result.new_places.size == targets.size
+  claim every shard, places in result.new_places { places.size == targets[shard].size }
+  claim has_no_needless_moves(result)
+
+  numbered = numbering.renumbered(targets)
+  record = moves.from_targets(numbered)
+  prove every from, places in record.new_places {
+    every shard in 0..numbered.size {
+      places.count(to => to.shard == shard) == numbered[from].count(target => target == shard)
+    }
+  } by {
+    moves.count_followed(places, numbered[from], shard)
+  }
+
+  record
+}
+
 // Builds the partition that has each edge at its new place.
 fn Partition.rearranged(self, record: Moves) -> Partition<Node> {
+  proved require record.old_places.size == @shards.size
+  claim has_every_place(record.old_places, result.shards)
+  claim every index, shard in result.shards {
+    @are_edges_at(record.old_places[index], shard.nodes, shard.edges)
+  }
+
   // Masters are chosen in the order that nodes arrived in the stream, so that has to be kept.
   var directory = Directory<Node>.expecting(@shards.size, @footprints.keys())
   var edges = List<List<Edge>>()
 
   // Going by new shard adds each of a hub's copies at the end of its sorted list.
   for index, places in record.old_places {
+    invariant edges.size == index and directory.nodes.size == @shards.size
+    invariant every later in index..@shards.size { directory.nodes[later].is_empty() }
+    invariant every done, row in edges {
+      is_compact(directory.nodes[done].size, row)
+        and @are_edges_at(record.old_places[done], directory.nodes[done], row)
+    }
+
     edges.push(@renumbered_edges(places, u32(index), edit directory))
   }
 
@@ -61,8 +126,25 @@ fn Partition.renumbered_edges(
   index: u32,
   edit directory: Directory<Node>,
 ) -> List<Edge> {
+  proved require index < directory.nodes.size and directory.nodes[index].is_empty()
+  claim directory.nodes.size == (old directory).nodes.size
+  claim every other, nodes in directory.nodes {
+    other == index or nodes == (old directory).nodes[other]
+  }
+
+  claim is_compact(directory.nodes[index].size, result)
+  claim @are_edges_at(places, directory.nodes[index], result)
+
   var edges = List<Edge>()
-  for place in places {
+  for at, place in places {
+    invariant directory.nodes.size == (old directory).nodes.size
+    invariant every other, nodes in directory.nodes {
+      other == index or nodes == (old directory).nodes[other]
+    }
+
+    invariant is_compact(directory.nodes[index].size, edges)
+    invariant @are_edges_at(places[..at], directory.nodes[index], edges)
+
     shard = @shards[place.shard]
     edge = shard.edges[place.position]
     edges.push(Edge {
@@ -72,4 +154,42 @@ fn Partition.renumbered_edges(
   }
 
   edges
+}
+
+// Whether a local graph's edges are the ones at these old places, in order.
+spec fn Partition.are_edges_at(self, places: [Place], nodes: [Node], edges: [Edge]) -> Bool {
+  edges.size == places.size and every at, place in places {
+    place.shard < @shards.size
+      and ends_at(nodes, edges, at) is some(ends)
+      and ends_at(@shards[place.shard].nodes, @shards[place.shard].edges, place.position) == ends
+  }
+}
+
+spec fn are_same_edge<Node: Owned + Equal>(
+  a: Shard<Node>,
+  at_a: Int,
+  b: Shard<Node>,
+  at_b: Int,
+) -> Bool {
+  ends_at(a.nodes, a.edges, at_a) is some(ends) and ends_at(b.nodes, b.edges, at_b) == ends
+}
+
+// The source and the target of the edge at a position.
+spec fn ends_at<Node: Exact>(nodes: [Node], edges: [Edge], position: Int) -> (Node, Node)? {
+  edge = try edges.get(position)
+  (try nodes.get(edge.source), try nodes.get(edge.target))
+}
+
+spec fn has_every_place<Node: Owned>(places: [List<Place>], shards: [Shard<Node>]) -> Bool {
+  places.size == shards.size
+    and every index, shard in shards { places[index].size == shard.edges.size }
+}
+
+spec fn has_no_needless_moves(record: Moves) -> Bool {
+  every a, from_a in record.new_places {
+    every b, from_b in record.new_places {
+      from_a.count(to => to.shard == b) + from_b.count(to => to.shard == a)
+        <= from_a.count(to => to.shard == a) + from_b.count(to => to.shard == b)
+    }
+  }
 }

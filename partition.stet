@@ -16,6 +16,7 @@ pub type Partition<Node: Key + Copy + Owned> {
   pub readonly shards: List<Shard<Node>>,
   footprints: Map<Node, Footprint>,
 }
+  claim @shards.size < 1 << 32
   claim every index, shard in @shards {
     shard.index == index and shard.masters.size == shard.nodes.size
   }

@@ -125,4 +125,5 @@ fn use_every_call<Node: Key + Copy + Owned>(node: Node) {
   _ = place_without_lead<Node>(1, 1, [], edge)
   (graph, _) = shard_stream<Node>(1, 1, 1, [edge])
   _ = graph.master_of(node)
+  _ = graph.improve().1.carry<Node>([[node]])
 }
