@@ -29,11 +29,13 @@ pub fn Directory.new(shard_count: ShardCount) -> Directory<Node> {
 
 // Starts with no copies, like `new`, but takes these nodes to have arrived already, in this order.
 pub fn Directory.expecting(shard_count: ShardCount, arrivals: [Node]) -> Directory<Node> {
-  claim result.nodes.size == shard_count
+  proved require arrivals.all_distinct(node => node)
+  claim result.nodes.size == shard_count and result.footprints.keys() == arrivals
   claim every nodes in result.nodes { nodes.is_empty() }
 
   var footprints = Map<Node, Footprint>()
-  for node in arrivals {
+  for at, node in arrivals {
+    invariant footprints.keys() == arrivals[..at]
     invariant every _, footprint in footprints { footprint.replicas.is_empty() }
 
     footprints[node] = Footprint.new()
@@ -62,6 +64,8 @@ pub fn Directory.add_endpoint(edit self, node: Node, shard: u32) -> u32 {
   claim every other: Node {
     @degree(other) == (old self).degree(other) + Int(other == node)
   }
+
+  claim if (old @footprints).has(node) { @footprints.keys() == (old @footprints).keys() }
 
   // A shard's nodes are distinct keys of a Map, so there are fewer than 2^32 of them.
   proof pigeonhole(before, known => known, @footprints.keys())

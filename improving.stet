@@ -12,6 +12,9 @@ pub fn Partition.improve(self) -> (Partition<Node>, Moves) {
   claim after.mirror_count() < @mirror_count()
     or (identical(after, self) and moves.stays_put(record))
 
+  // It has the same nodes, and takes them in the same order to choose their masters.
+  claim after.arrivals() == @arrivals()
+
   // It's never less even.
   claim after.shards.size == @shards.size
   claim every shard in after.shards {
@@ -95,7 +98,7 @@ fn moves_for(targets: [List<u32>]) -> Moves {
 // Builds the partition that has each edge at its new place.
 fn Partition.rearranged(self, record: Moves) -> Partition<Node> {
   proved require record.old_places.size == @shards.size
-  claim has_every_place(record.old_places, result.shards)
+  claim has_every_place(record.old_places, result.shards) and result.arrivals() == @arrivals()
   claim every index, shard in result.shards {
     @are_edges_at(record.old_places[index], shard.nodes, shard.edges)
   }
@@ -107,6 +110,7 @@ fn Partition.rearranged(self, record: Moves) -> Partition<Node> {
   // Going by new shard adds each of a hub's copies at the end of its sorted list.
   for index, places in record.old_places {
     invariant edges.size == index and directory.nodes.size == @shards.size
+    invariant directory.footprints.keys() == @arrivals()
     invariant every later in index..@shards.size { directory.nodes[later].is_empty() }
     invariant every done, row in edges {
       is_compact(directory.nodes[done].size, row)
@@ -127,6 +131,8 @@ fn Partition.renumbered_edges(
   edit directory: Directory<Node>,
 ) -> List<Edge> {
   proved require index < directory.nodes.size and directory.nodes[index].is_empty()
+  proved require directory.footprints.keys() == @arrivals()
+  claim directory.footprints.keys() == @arrivals()
   claim directory.nodes.size == (old directory).nodes.size
   claim every other, nodes in directory.nodes {
     other == index or nodes == (old directory).nodes[other]
@@ -137,6 +143,7 @@ fn Partition.renumbered_edges(
 
   var edges = List<Edge>()
   for at, place in places {
+    invariant directory.footprints.keys() == @arrivals()
     invariant directory.nodes.size == (old directory).nodes.size
     invariant every other, nodes in directory.nodes {
       other == index or nodes == (old directory).nodes[other]

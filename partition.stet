@@ -74,6 +74,7 @@ pub fn build<Node: Key + Copy + Owned>(
   proved require edges.size == directory.nodes.size
   proved require every index, nodes in directory.nodes { is_compact(nodes.size, edges[index]) }
   claim result.shards.size == old edges.size
+  claim result.arrivals() == (old directory).footprints.keys()
   claim every index, shard in result.shards {
     shard.nodes == (old directory).nodes[index] and shard.edges == (old edges)[index]
   }
@@ -183,6 +184,9 @@ pub fn Partition.master_of(self, node: Node) -> Replica? {
 
   @shards[replica.shard].masters[replica.local]
 }
+
+// The nodes, in the order that their masters are chosen.
+pub spec fn Partition.arrivals(self) -> [Node] { @footprints.keys() }
 
 pub spec fn Partition.node_at(self, replica: Replica) -> Node? {
   try (try @shards.get(replica.shard)).nodes.get(replica.local)
