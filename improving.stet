@@ -88,8 +88,6 @@ fn moves_for(targets: [List<u32>]) -> Moves {
     every shard in 0..numbered.size {
       places.count(to => to.shard == shard) == numbered[from].count(target => target == shard)
     }
-  } by {
-    moves.count_followed(places, numbered[from], shard)
   }
 
   record

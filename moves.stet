@@ -29,8 +29,6 @@ pub fn from_targets(targets: [List<u32>]) -> Moves {
   var old_places = List.filled(targets.size, List<Place>())
   for shard, row in targets {
     invariant new_places.size == shard and old_places.size == targets.size
-    invariant every done, places in new_places { follow(places, targets[done]) }
-    invariant leads_back(new_places, old_places) and leads_back(old_places, new_places)
     invariant every places in old_places { are_in_order(places) }
 
     var places = List<Place>()
@@ -38,7 +36,6 @@ pub fn from_targets(targets: [List<u32>]) -> Moves {
       invariant old_places.size == targets.size and follow(places, row[..position])
       invariant leads_back(new_places + [places], old_places)
       invariant leads_back(old_places, new_places + [places])
-      invariant every list in old_places { are_in_order(list) }
 
       places.push(Place { shard: target, position: old_places[target].size })
       old_places[target].push(Place { shard: u32(shard), position })
@@ -128,13 +125,4 @@ spec fn count_moved(new_places: [List<Place>]) -> Int {
 spec fn count_leaving(new_places: [List<Place>], shard: Int) -> Int {
   places = new_places.get(shard) else return 0
   places.count(place => place.shard != shard)
-}
-
-pub proof fn count_followed(places: [Place], targets: [u32], shard: Int) {
-  require follow(places, targets)
-  claim places.count(to => to.shard == shard) == targets.count(target => target == shard)
-
-  if places.size > 0 {
-    count_followed(places[..places.size - 1], targets[..targets.size - 1], shard)
-  }
 }

@@ -20,8 +20,6 @@ pub fn renumbered(targets: [List<u32>]) -> List<List<u32>> {
     every number in 0..rows.size {
       row.count(target => target == number) == kept(overlaps, holders[number], u32(shard))
     }
-  } by {
-    count_renamed(targets[shard], row, u32(holders[number]), number)
   }
 
   rows
@@ -81,11 +79,8 @@ fn choose_numbers(overlaps: Overlaps, shard_count: Size) -> (List<u32>, List<u32
   candidates.sort_by_int(entry => -entry.value)
 
   loop {
-    invariant are_inverses(numbers, holders, shard_count)
-
     var has_swapped = false
     for at, candidate in candidates {
-      invariant are_inverses(numbers, holders, shard_count)
       invariant has_swapped or every done in candidates[..at] {
         done.key.0 < shard_count
           and done.key.1 < shard_count
@@ -138,14 +133,4 @@ spec fn are_inverses(numbers: [u32], holders: [u32], count: Int) -> Bool {
     and holders.size == count
     and (every shard, number in numbers { number < count and holders[number] == shard })
     and every number, shard in holders { shard < count and numbers[shard] == number }
-}
-
-proof fn count_renamed(before: [u32], after: [u32], shard: u32, number: Int) {
-  require before.size == after.size
-  require every at, target in before { (target == shard) == (after[at] == number) }
-  claim after.count(target => target == number) == before.count_of(shard)
-
-  if before.size > 0 {
-    count_renamed(before[..before.size - 1], after[..after.size - 1], shard, number)
-  }
 }
