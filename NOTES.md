@@ -22,6 +22,3 @@
 - A loop adds 2 to its node's degree, and each repeat of an edge counts again.
 - A shard's exchange lists aren't sorted by peer. Within a list, nodes are in the order of the mirrors' local numbers.
 - `capacity_for` never returns more than the number of edges, whatever the slack.
-- Swapping the numbers of two improved shards never leaves more edges on the shard that they came from.
-- An improved shard lists its edges by old shard, and then by old position. It numbers its nodes as those edges first touch them, source before target.
-- The same partition always improves to the same result, whatever its nodes are called.

@@ -111,10 +111,10 @@ shard 1: 5-6 weighs 4.5
 
 **The shard and local numbers that `add` gave during the stream hold only for the old partition.** Find an edge's new place in the record, and a node's new numbers with `replicas_of`.
 
-- The result has fewer mirrors, though maybe not the fewest possible. Otherwise it equals the old partition, and no edge has moved. It can be improved again.
+- The result has fewer mirrors, though maybe not the fewest possible. Otherwise it equals the old partition, and `moved_count` is 0. It can be improved again.
 - No shard ends with more edges than the old fullest had, or fewer than the old emptiest had. It needs no slack.
 - The new shards are numbered so that swapping two wouldn't leave more edges where they were. Even so, most edges of a shuffled stream change shard, so improve before you ship them if you can.
-- A new shard lists its edges by old shard and then by old position, and numbers its nodes as those edges first touch them.
+- A new shard lists its edges by old shard and then by old position, and numbers its nodes as those edges first touch them, source before target.
 - The same partition always gives the same result, whatever its nodes are called.
 
 | In the record | What it is |
@@ -154,11 +154,11 @@ The benchmark then improves the partition, on one core too. At its peak, improvi
 | 10 million | 1,024 | 3,888,430 | 2,882,906 | 25 s | 0.5 GB | 1.3 GB |
 | 50 million | 64 | 11,407,725 | 6,895,691 | 66 s | 1.5 GB | 4.5 GB |
 
-Improving 2 million edges takes under a second as a star or the followers of 4 hubs on 8,192 shards, and about 3 s as a path on 400,000.
+Improving 2 million edges takes about a second as a star or the followers of 4 hubs on 8,192 shards, and about 3 s as a path on 400,000.
 
 ## What's proved
 The proofs are checked for three types of node: Int, Text, and a record that holds a tuple, an optional and a list. Other types run the same code, but aren't proved.
-- `capacity_for`, `new`, `add`, `finish`, `master_of` and `replicas_of` never panic, unless the graph outgrows memory or the limit on nodes, or one node's degree would pass 2^56. Those limits are checked at run time. Even so, a caller's `must not panic` rejects `add`, `finish` and `mirror_count`, so use `must only panic explicitly`.
+- `capacity_for`, `new`, `add`, `finish`, `master_of` and `replicas_of` never panic, unless the graph outgrows memory or the limit on nodes, or one node's degree would pass 2^56. Those limits are checked at run time. Even so, a caller's `must not panic` rejects `add`, `finish`, `mirror_count`, `improve` and `carry`, so use `must only panic explicitly`.
 - Every edge that's accepted is in exactly one shard, between the same nodes, and shards have no other edges.
 - No shard exceeds its capacity, or is more than `max_lead` ahead of another. An edge is refused only when every shard is at capacity, and then nothing changes.
 - Of the shards with room, an edge goes to one that needs the fewest new copies. Of those, it goes to one that copies the endpoint with more edges so far, then to the emptiest, and then to the first.
@@ -170,18 +170,30 @@ The proofs are checked for three types of node: Int, Text, and a record that hol
 - Each mirror is listed once to send in a gather and once to receive in a spread, with its master's shard, and nothing else is.
 - `capacity_for` returns the least capacity that has room for the edges and the slack, or the number of edges if that's smaller.
 
-The rules for placing edges and masters are each proved one choice at a time. No proof says that the whole result is good.
+The rules about where an edge goes are for the stream alone. Those about local numbers, masters and exchange lists hold for an improved partition too, and these are proved of every call of `improve` that returns:
+- The result has as many shards, and the same nodes, taken in the same order to choose their masters.
+- It has a lower `mirror_count`, or else it's the old partition and every edge has its old place.
+- The record pairs the old places with the new ones, one to one, and each pair holds an edge between the same two nodes in the same direction.
+- A new shard lists its edges by old shard and then by old position, and `moved_count` counts those that changed shard.
+- Swapping the numbers of two new shards wouldn't leave more edges on the shard that they came from.
+- `carry` puts each value at its edge's new place.
+
+The rules for placing edges and masters are each proved one choice at a time. No proof says that the whole result is good, that `improve` finds anything better, or that it ends without a panic.
 
 ## What's only tested
 - **How few copies a whole graph needs.** A power law in random order needs less than a third of the mirrors that random placement does, on 8 or 32 shards. There are also bounds for a sorted power law, a star, a path and the followers of four hubs.
 - **How even the masters end up.** A ring that's on every shard has its masters shared equally, and a power law in random order has them within 5% of that. Other streams can be far less even: on the sorted one above, with no `max_lead`, shards were measured to have from 1,073 to 3,705 masters.
-- **Large streams.** The five in the table of mirrors, and a path of 2 million edges on 400,000 shards, are checked against the rules under a generous time limit. The times were measured by hand, and no test checks them or the use of memory.
+- **Large streams.** The five in the table under Keeping shards even, and a path of 2 million edges on 400,000 shards, are checked against the rules under a generous time limit. The times were measured by hand, and no test checks them or the use of memory.
+- **What improving gains.** The four graphs in its table are checked against the rules and a limit on their mirrors, with 5% slack and with none. So are a shuffled path on 400,000 shards and the followers of 4 hubs on 50,000, with none, under a generous time limit. It can miss a large gain on a dense graph in small shards: 1,000 nodes that are each joined to the same 4,000, on 4,000 shards, were measured not to improve at all.
+- **That improving is repeatable,** and gives the same record for nodes with other names or types.
 - **Hubs on many shards.** If the emptiest shard already has an edge's hubs, their other shards aren't searched.
 - **Other types of node:** tuples, variants, lists, arrays, optionals, Frozen values, u8, Char and Bool.
-- **Orders:** that nodes get their local numbers and their masters in the order that they arrived, and that `replicas_of` goes by shard.
-- `node_count`, `mirror_count`, the numbers in a `Full`, writing a shard as bytes or JSON, and the example at the top of this page.
+- **Orders:** that nodes get their local numbers and their masters in the order that they arrived, that an improved shard numbers its nodes as its edges first touch them, and that `replicas_of` goes by shard.
+- `node_count`, `mirror_count`, the numbers in a `Full`, writing a shard as bytes or JSON, and the examples on this page.
 
 The tests also compare every placement and every master with a slow model, and count degrees through a real gather and spread.
 
 ## What's checked at run time
 A `shard_count` or a `max_lead` below 1, a capacity, edge count or slack that's negative or above 2^56 (as `Int.max_value()` is), or a local number that a shard doesn't have, is a panic. A `Shard` that's read from bytes or JSON, or built by hand, isn't checked against the rules above.
+
+Every call of `improve` checks that no new shard has more edges than the old fullest or fewer than the old emptiest, which keeps the capacity and the lead too. It's proved never to return a partition that fails that check, but only tested that the check never panics. `carry` panics unless it's given a list for each old shard with one value for each edge.

@@ -22,7 +22,8 @@ pub type Partition<Node: Key + Copy + Owned> = partition.Partition<Node>
 pub type Place = moves.Place
 pub type Moves = moves.Moves
 
-// Where an edge went. It's final, so the edge can be sent on to its shard at once.
+// Where an edge went. The stream never moves it, so the edge can be sent on to its shard at once.
+// It doesn't hold for an improved partition.
 pub data Placement { shard: u32, edge: Edge }
 
 // Every shard has as many edges as its capacity allows.

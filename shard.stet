@@ -10,7 +10,8 @@ pub data Edge { source: u32, target: u32 }
 // A gather takes values from mirrors to their masters, and a spread takes them back.
 pub type Phase = gather | spread
 
-// `nodes` and `masters` are indexed by local number, and `edges` is in the order of the stream.
+// `nodes` and `masters` are indexed by local number, and `edges` is in the order of the stream, or
+// in an improved partition, of their old places.
 pub data Shard<Node: Owned> {
   index: u32,
   nodes: List<Node>,
