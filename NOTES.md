@@ -1,7 +1,7 @@
 # Notes
 
 ## Open questions
-- **Should improving keep shards near the average?** The ticket bounds them only by the old fullest and emptiest, and fewer, larger pieces need fewer mirrors. So shards are filled to the upper bound while the rest can still reach the lower one, and more shards can end at the two bounds than were there before. The fullest shard, which sets a job's pace, never grows.
+- **What should happen when a node's home holds none of its edges?** The ticket on homes puts the master there, but SPEC.md and rule 5 put it on a shard that holds one of the node's edges, and rule 12 forbids moving an edge or adding a local number for it. Those rules win: the master is chosen as if the node had no home, and the user still has to forward that value. The home is remembered, and applies in any improved partition that has one of the node's edges there. Improving can also take a node's last edge off its home, and the master then leaves too. Should a master be allowed on a shard with none of its edges?
 
 ## Rules that must always hold
 1. Every edge that I add is in exactly one shard, between the same two nodes.
@@ -15,10 +15,15 @@
 9. Improving never makes the shards less even: none ends with more edges than the old fullest had, or fewer than the old emptiest had.
 10. The record of an improvement pairs old places with new ones, one to one, and each pair holds an edge between the same two nodes in the same direction.
 11. An improved partition has as many shards, and keeps every rule above about capacity, local numbers, masters and exchange lists.
+12. Homes never change where an edge goes, or any local number, in the stream or in improving.
+13. A node's master is at the last home that it was given, whenever that shard holds one of its edges, however often the partition has been improved.
+14. A program that names no home gets the answers and the speed that it would if there were no homes.
 
 ## Other rules
 - If several shards suit an edge equally and have as many edges, it goes to the one with the lowest number. Masters break ties the same way, so the same stream always gives the same partition.
-- A copied node's master goes to whichever of its shards has the fewest masters so far. Nodes that are on one shard are counted first, and the rest are taken in the order that they arrived in the stream, however often the partition has been improved.
+- A copied node's master that isn't at home goes to whichever of its shards has the fewest masters so far. Masters at home and nodes that are on one shard are counted first, once each. The rest are taken in the order that their first edges arrived in the stream, however often the partition has been improved.
+- Naming a home doesn't add a node. One that's on no edge has no master, and isn't counted anywhere.
+- Improving fills shards up to the old fullest's load while the rest can still reach the old emptiest's, so more shards can end at those two bounds than were there before.
 - A loop adds 2 to its node's degree, and each repeat of an edge counts again.
 - A shard's exchange lists aren't sorted by peer. Within a list, nodes are in the order of the mirrors' local numbers.
 - `capacity_for` never returns more than the number of edges, whatever the slack.
