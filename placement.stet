@@ -19,15 +19,15 @@ pub fn choose_shard(loads: Loads, source: Footprint, target: Footprint) -> u32 {
 
   if lightest_shared(loads, source, target) is some(shard) { return shard }
 
-  home = if source.degree < target.degree {
-    lightest_home(loads, source) else lightest_home(loads, target)
+  holder = if source.degree < target.degree {
+    lightest_holder(loads, source) else lightest_holder(loads, target)
   } else if target.degree < source.degree {
-    lightest_home(loads, target) else lightest_home(loads, source)
+    lightest_holder(loads, target) else lightest_holder(loads, source)
   } else {
-    lighter_of(loads, lightest_home(loads, source), lightest_home(loads, target))
+    lighter_of(loads, lightest_holder(loads, source), lightest_holder(loads, target))
   }
 
-  home else loads.lightest
+  holder else loads.lightest
 }
 
 // Returns the lightest shard that has room and holds both nodes.
@@ -40,22 +40,22 @@ fn lightest_shared(loads: Loads, first: Footprint, second: Footprint) -> u32? {
   }
 
   if first.replicas.size <= second.replicas.size {
-    lightest_home_where(loads, first, shard => second.local_on(shard) is not none)
+    lightest_holder_where(loads, first, shard => second.local_on(shard) is not none)
   } else {
-    lightest_home_where(loads, second, shard => first.local_on(shard) is not none)
+    lightest_holder_where(loads, second, shard => first.local_on(shard) is not none)
   }
 }
 
 // Returns the lightest shard that has room and holds the node.
-fn lightest_home(loads: Loads, node: Footprint) -> u32? {
+fn lightest_holder(loads: Loads, node: Footprint) -> u32? {
   proved require is_within(node, loads)
 
   // A giant hub is on nearly every shard, so this usually saves a pass over all of them.
   if node.local_on(loads.lightest) is not none { return loads.lightest }
-  lightest_home_where(loads, node, _ => true)
+  lightest_holder_where(loads, node, _ => true)
 }
 
-fn lightest_home_where(loads: Loads, node: Footprint, is_wanted: fn(u32) -> Bool) -> u32? {
+fn lightest_holder_where(loads: Loads, node: Footprint, is_wanted: fn(u32) -> Bool) -> u32? {
   proved require is_within(node, loads)
   claim if result is some(shard) {
     node.is_on(shard) and loads.has_room(shard) and is_wanted(shard)

@@ -25,15 +25,15 @@ pub fn check_masters(graph: Partition<Int>, edges: [(Int, Int)]) {
   }
 
   var chosen = List<u32>()
-  for node in nodes.sorted_by(node => homes(graph, node).size > 1) {
-    home = homes(graph, node).min_by(shard => (chosen.count(other => other == shard), shard))
+  for node in nodes.sorted_by(node => holders(graph, node).size > 1) {
+    emptiest = holders(graph, node).min_by(shard => (chosen.count(other => other == shard), shard))
       else panic("each node is on a shard")
-    expect graph.master_of(node)?.shard == home
-    chosen.push(home)
+    expect graph.master_of(node)?.shard == emptiest
+    chosen.push(emptiest)
   }
 }
 
-fn homes(graph: Partition<Int>, node: Int) -> List<u32> {
+fn holders(graph: Partition<Int>, node: Int) -> List<u32> {
   graph.shards.filter(shard => shard.nodes.has(node)).map(shard => shard.index)
 }
 
