@@ -59,6 +59,7 @@ pub type Sharder<Node: Key + Copy + Owned> {
   loads: Loads,
   directory: Directory<Node>,
   edges: List<List<Edge>>,
+  homes: Map<Node, u32>,
 }
   claim @loads.counts.size == @edges.size and @directory.nodes.size == @edges.size
   claim every shard, edges in @edges { @loads.counts[shard] == edges.size }
@@ -82,6 +83,7 @@ pub fn Sharder.new(
     loads: Loads.new(shard_count, capacity, max_lead),
     directory: Directory<Node>.new(shard_count),
     edges: List.filled(shard_count, List<Edge>()),
+    homes: Map(),
   }
 }
 
@@ -146,6 +148,17 @@ pub fn Sharder.add(edit self, source: Node, target: Node) -> ignorable Placement
   Placement { shard, edge }
 }
 
+// Asks for a node's master to be on this shard, in place of any home that it had. A home moves no
+// edge, so it only applies in a partition that has one of the node's edges there. It panics if
+// there's no such shard.
+pub fn Sharder.set_home(edit self, node: Node, shard: Int) {
+  if not (0 <= shard < @edges.size) {
+    panic("a home has to be one of the {@edges.size} shards, and {shard} isn't")
+  }
+
+  @homes[node] = u32(shard)
+}
+
 // Ends the stream, and picks every node's master.
 pub fn Sharder.finish(take self) -> Partition<Node> {
   claim never panics
@@ -159,8 +172,8 @@ pub fn Sharder.finish(take self) -> Partition<Node> {
     every other in result.shards { shard.edges.size - other.edges.size <= (old self).max_lead() }
   }
 
-  Sharder { directory, edges, .. } = take self
-  partition.build(directory, edges)
+  Sharder { directory, edges, homes, .. } = take self
+  partition.build(directory, edges, homes)
 }
 
 // The claims above are written in these terms, which are never compiled.

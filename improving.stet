@@ -118,7 +118,7 @@ fn Partition.rearranged(self, record: Moves) -> Partition<Node> {
     edges.push(@renumbered_edges(places, u32(index), edit directory))
   }
 
-  build(directory, edges)
+  build(directory, edges, @homes)
 }
 
 // Returns the edges at some old places, with the numbers that their nodes get on a new shard.

@@ -6,7 +6,7 @@ import ./directory { Directory }
 import ./exchange { correspond, list_masters, list_mirrors, are_mirror_lists }
 import ./footprint { Footprint, Replica }
 import ./growth
-import ./masters { are_spread, choose_masters }
+import ./masters { are_spread, choose_masters, with_homes }
 import ./moves { Moves, Place }
 import ./numbering
 import ./packing { Bounds }
@@ -15,6 +15,7 @@ import ./shard { Edge, Shard, has_edge_at, is_compact, lists_match }
 pub type Partition<Node: Key + Copy + Owned> {
   pub readonly shards: List<Shard<Node>>,
   footprints: Map<Node, Footprint>,
+  homes: Map<Node, u32>,
 }
   claim @shards.size < 1 << 32
   claim every index, shard in @shards {
@@ -36,8 +37,8 @@ pub type Partition<Node: Key + Copy + Owned> {
       @master_named_by(replica) == @master_named_by(footprint.replicas[0])
     }
   }
-  // Each master went to the shard that had the fewest, of those with a copy of its node.
-  claim are_spread(@footprints.values(), @shards.map(shard => shard.masters))
+  // Unless it's at home, each master went to the shard that had the fewest, of those with a copy.
+  claim are_spread(with_homes(@footprints, @homes), @shards.map(shard => shard.masters))
   // What one shard sends is what the other receives, in order, and no shard waits in vain.
   claim every sender in @shards {
     every receiver in @shards { lists_match(sender, receiver, :gather) }
@@ -70,6 +71,7 @@ pub type Partition<Node: Key + Copy + Owned> {
 pub fn build<Node: Key + Copy + Owned>(
   take directory: Directory<Node>,
   take edges: List<List<Edge>>,
+  take homes: Map<Node, u32>,
 ) -> Partition<Node> {
   proved require edges.size == directory.nodes.size
   proved require every index, nodes in directory.nodes { is_compact(nodes.size, edges[index]) }
@@ -79,7 +81,7 @@ pub fn build<Node: Key + Copy + Owned>(
     shard.nodes == (old directory).nodes[index] and shard.edges == (old edges)[index]
   }
 
-  var masters = choose_masters(directory)
+  var masters = choose_masters(directory, homes)
   var mirror_lists = List.filled_by(masters.size, index => list_mirrors(u32(index), masters[index]))
   var master_lists = list_masters(mirror_lists, masters)
 
@@ -130,7 +132,7 @@ pub fn build<Node: Key + Copy + Owned>(
   }
 
   prove shards.map(shard => shard.masters) == all_masters
-  Partition { shards, footprints }
+  Partition { shards, footprints, homes }
 }
 
 pub fn Partition.node_count(self) -> Size { @footprints.size }

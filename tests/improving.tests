@@ -32,7 +32,7 @@ fn checked_improvement(graph: Partition<Int>, stream: [(Int, Int)]) -> Partition
   loads = graph.shards.map(shard => shard.edges.size).sorted()
   expect better.shards.all(shard => shard.edges.size >= loads[0])
   check_partition(better, loads[loads.size - 1], checked_deal(named_edges(graph), moves))
-  check_masters(better, stream)
+  check_masters(better, stream, [])
   check_no_swap_helps(moves)
   expect moves.carry(named_edges(graph)) == named_edges(better)
   better

@@ -5,19 +5,21 @@ import random
 type Name = Int where 0 <= it < 12
 type Few = Int where 1 <= it <= 7
 
-fn sharded(shard_count: Int, edges: [(Int, Int)]) -> Partition<Int> {
+// `homes` has each node that's given a home, and the shard, in the order that they're named.
+fn sharded(shard_count: Int, edges: [(Int, Int)], homes: [(Int, Int)]) -> Partition<Int> {
   var sharder = Sharder<Int>.new(shard_count, capacity_for(edges.size, shard_count))
+  for (node, shard) in homes { sharder.set_home(node, shard) }
   for (source, target) in edges { sharder.add(source, target) }
   sharder.finish()
 }
 
-fn check_against_model(shard_count: Int, edges: [(Int, Int)]) {
-  check_masters(sharded(shard_count, edges), edges)
+fn check_against_model(shard_count: Int, edges: [(Int, Int)], homes: [(Int, Int)]) {
+  check_masters(sharded(shard_count, edges, homes), edges, homes)
 }
 
 // Nodes that have no choice go first, and then the rest in the order that they arrived. Each takes
-// the first of its shards that has the fewest masters.
-pub fn check_masters(graph: Partition<Int>, edges: [(Int, Int)]) {
+// the first of its choices that has the fewest masters.
+pub fn check_masters(graph: Partition<Int>, edges: [(Int, Int)], homes: [(Int, Int)]) {
   var nodes = List<Int>()
   for (source, target) in edges {
     _ = nodes.push_unique(source)
@@ -25,12 +27,20 @@ pub fn check_masters(graph: Partition<Int>, edges: [(Int, Int)]) {
   }
 
   var chosen = List<u32>()
-  for node in nodes.sorted_by(node => holders(graph, node).size > 1) {
-    emptiest = holders(graph, node).min_by(shard => (chosen.count(other => other == shard), shard))
+  for node in nodes.sorted_by(node => choices(graph, node, homes).size > 1) {
+    emptiest = choices(graph, node, homes)
+        .min_by(shard => (chosen.count(other => other == shard), shard))
       else panic("each node is on a shard")
     expect graph.master_of(node)?.shard == emptiest
     chosen.push(emptiest)
   }
+}
+
+// Just the node's last home if it has an edge there, and otherwise every shard where it has one.
+fn choices(graph: Partition<Int>, node: Int, homes: [(Int, Int)]) -> List<u32> {
+  shards = holders(graph, node)
+  home = homes.last_where(named => named.0 == node) else return shards
+  if shards.has(u32(home.1)) { [u32(home.1)] } else { shards }
 }
 
 fn holders(graph: Partition<Int>, node: Int) -> List<u32> {
@@ -38,13 +48,27 @@ fn holders(graph: Partition<Int>, node: Int) -> List<u32> {
 }
 
 test "the masters of small graphs match the model" (count: Few, edges: List<(Name, Name)>) {
-  check_against_model(count, edges.map(((source, target)) => (Int(source), Int(target))))
+  check_against_model(count, edges.map(((source, target)) => (Int(source), Int(target))), [])
+}
+
+test "the masters of small graphs with homes match the model" (
+  count: Few,
+  edges: List<(Name, Name)>,
+  homes: List<(Name, Name)>,
+) {
+  check_against_model(
+    count,
+    edges.map(((source, target)) => (Int(source), Int(target))),
+    homes.map(((node, shard)) => (Int(node), shard % count)),
+  )
 }
 
 test "the masters of a graph with hubs match the model" {
   var rng = random.new(each(0..3))
   edges = List.filled_by(1500, _ => (rng.below(1 + rng.below(20)), rng.below(300)))
-  check_against_model(each(3, 17, 300), edges)
+  count = each(3, 17, 300)
+  homes = List.filled_by(each(0, 200), _ => (rng.below(1 + rng.below(320)), rng.below(count)))
+  check_against_model(count, edges, homes)
 }
 
 test "shards that have the same nodes get equal shares of the masters" {
@@ -53,7 +77,7 @@ test "shards that have the same nodes get equal shares of the masters" {
   ring_size = 3 * shard_count
   laps = List.filled_by(shard_count * ring_size, at => (at % ring_size, (at + 1) % ring_size))
 
-  for shard in sharded(shard_count, laps).shards {
+  for shard in sharded(shard_count, laps, []).shards {
     expect shard.nodes.size == ring_size
     expect shard.masters.count(master => master.shard == shard.index) == 3
   }
