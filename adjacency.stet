@@ -1,4 +1,5 @@
 // The shape of a whole graph, without its shards, its directions or its nodes' names.
+import ./footprint { Replica }
 import ./shard { Shard }
 
 // Edges are numbered by shard and then by position. Each is a link at both of its nodes, though a
@@ -14,8 +15,9 @@ pub data Link { neighbor: u32, edge: Size }
 // A connected part of the graph. `fringe` is one of its nodes with the fewest links.
 pub data Component { edge_count: Size, fringe: u32 }
 
-pub fn Adjacency.of<Node: Owned>(shards: [Shard<Node>]) -> Adjacency {
-  (node_count, numbers) = number_nodes(shards)
+// `masters` names one copy of each node on each shard, which joins the copies and orders the nodes.
+pub fn Adjacency.of<Node: Owned>(shards: [Shard<Node>], masters: [List<Replica>]) -> Adjacency {
+  (node_count, numbers) = number_nodes(masters)
 
   var starts = List.filled(node_count + 1, Size(0))
   for_each_link(shards, numbers, (node, _) => { starts[Int(node) + 1] += 1 })
@@ -39,18 +41,18 @@ pub fn Adjacency.of<Node: Owned>(shards: [Shard<Node>]) -> Adjacency {
 
 // Numbers the nodes by where their masters are. Returns how many there are, and the number of each
 // node on each shard.
-fn number_nodes<Node: Owned>(shards: [Shard<Node>]) -> (Size, List<List<u32>>) {
-  var numbers = shards.map(shard => List.filled(shard.nodes.size, u32(0)))
+fn number_nodes(masters: [List<Replica>]) -> (Size, List<List<u32>>) {
+  var numbers = masters.map(row => List.filled(row.size, u32(0)))
   var count = 0
-  for index, shard in shards {
-    for local in 0..shard.nodes.size {
-      if not shard.is_master(local) { continue }
+  for index, row in masters {
+    for local, master in row {
+      if master.shard != index { continue }
       numbers[index][local] = u32(count)
       count += 1
     }
   }
 
-  (count, shards.map(shard => shard.masters.map(master => numbers[master.shard][master.local])))
+  (count, masters.map(row => row.map(master => numbers[master.shard][master.local])))
 }
 
 fn for_each_link<Node: Owned>(shards: [Shard<Node>], numbers: [List<u32>], visit: fn(u32, Link)) {

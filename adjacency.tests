@@ -7,7 +7,8 @@ fn sample() -> Adjacency {
     sharder.add(source, target)
   }
 
-  Adjacency.of(sharder.finish().shards)
+  shards = sharder.finish().shards
+  Adjacency.of(shards, shards.map(shard => shard.masters))
 }
 
 test "a node's copies are joined, a repeat is a link of its own, and a loop is one link" {

@@ -7,7 +7,8 @@ type Few = Int where 1 <= it <= 5
 fn graph_of(edges: [(Int, Int)]) -> Adjacency {
   var sharder = Sharder<Int>.new(1, edges.size)
   for (source, target) in edges { sharder.add(source, target) }
-  Adjacency.of(sharder.finish().shards)
+  shards = sharder.finish().shards
+  Adjacency.of(shards, shards.map(shard => shard.masters))
 }
 
 test "a path is cut into runs, starting from an end" {

@@ -3,7 +3,7 @@ part of partition
 
 // Returns a partition of the same edges with fewer mirrors, and a record of where each edge went.
 // If it finds none, it returns this one, and no edge has moved. No shard ends with more edges than
-// the fullest has now, or fewer than the emptiest.
+// the fullest has now, or fewer than the emptiest. Homes carry over, but don't steer any edge.
 pub fn Partition.improve(self) -> (Partition<Node>, Moves) {
   spec after = result.0
   spec record = result.1
@@ -64,7 +64,8 @@ fn Partition.proposed_targets(self, bounds: Bounds) -> List<List<u32>> {
   claim result.size == @shards.size
   claim every index, row in result { row.size == @shards[index].edges.size }
 
-  targets = growth.grow_shards(Adjacency.of(@shards), @shards.size, bounds)
+  graph = Adjacency.of(@shards, @masters_without_homes())
+  targets = growth.grow_shards(graph, @shards.size, bounds)
 
   var rows = List<List<u32>>(), start = 0
   for shard in @shards {
@@ -73,6 +74,15 @@ fn Partition.proposed_targets(self, bounds: Bounds) -> List<List<u32>> {
   }
 
   rows
+}
+
+// Growing shards breaks its ties by the order of the masters, and a home mustn't move an edge. So
+// it's given the masters that this partition would have if no home had been named.
+fn Partition.masters_without_homes(self) -> List<List<Replica>> {
+  if @homes.is_empty() { return @shards.map(shard => shard.masters) }
+
+  directory = Directory<Node>.from_parts(@shards.map(shard => shard.nodes), @footprints)
+  choose_masters(directory, Map<Node, u32>())
 }
 
 // Returns the moves to these new shards, once those have been given their numbers.

@@ -78,3 +78,38 @@ test "naming a shard that doesn't exist panics at once" {
     sharder.set_home("h", shard)
   }) fails tasks.StopReport { reason: :panic, .. }
 }
+
+const path = "1-2 6-7 4-5 2-3 5-6 3-4"
+
+test "a home carries over to an improved partition" {
+  graph = sharded(3, "{path} 4@1")
+  expect graph.master_of("4") == Replica { shard: 1, local: 4 }
+  expect masters_of(graph, "5 3") == [0, 0]
+
+  (better, moves) = graph.improve()
+  expect nodes_of(better) == ["1 2 3 4", "4 5 6 7"]
+  expect moves == sharded(3, path).improve().1
+  expect better.master_of("4") == Replica { shard: 1, local: 0 }
+  expect better.shards[0].sends(:gather) == Map.of_pairs([(1, [3])])
+
+  (again, more_moves) = better.improve()
+  expect again == better and more_moves.moved_count == 0
+}
+
+test "a master leaves home if improving takes the node's last edge from there" {
+  graph = sharded(3, "{path} 3@1")
+  expect masters_of(graph, "3") == [1]
+
+  (better, _) = graph.improve()
+  expect better.master_of("3") == Replica { shard: 0, local: 2 }
+  expect better.shards == sharded(3, path).improve().0.shards
+}
+
+test "a home that had none of the node's edges applies once improving brings one" {
+  stream = "3-4 5-6 4-5 2-3 6-7 1-2"
+  expect masters_of(sharded(3, stream).improve().0, "4") == [0]
+
+  graph = sharded(3, "{stream} 4@1")
+  expect graph.replicas_of("4") == [Replica { shard: 0, local: 1 }]
+  expect masters_of(graph, "4") == [0] and masters_of(graph.improve().0, "4") == [1]
+}

@@ -23,7 +23,11 @@ fn named_edges(graph: Partition<Int>) -> List<List<(Int, Int)>> {
 }
 
 // Improves a partition of a stream, checks every rule, and returns the result.
-fn checked_improvement(graph: Partition<Int>, stream: [(Int, Int)]) -> Partition<Int> {
+pub fn checked_improvement(
+  graph: Partition<Int>,
+  stream: [(Int, Int)],
+  homes: [(Int, Int)] = [],
+) -> Partition<Int> {
   (better, moves) = graph.improve()
   expect better.mirror_count() < graph.mirror_count()
     or (better == graph and moves.moved_count == 0)
@@ -32,7 +36,7 @@ fn checked_improvement(graph: Partition<Int>, stream: [(Int, Int)]) -> Partition
   loads = graph.shards.map(shard => shard.edges.size).sorted()
   expect better.shards.all(shard => shard.edges.size >= loads[0])
   check_partition(better, loads[loads.size - 1], checked_deal(named_edges(graph), moves))
-  check_masters(better, stream, [])
+  check_masters(better, stream, homes)
   check_no_swap_helps(moves)
   expect moves.carry(named_edges(graph)) == named_edges(better)
   better
