@@ -1,0 +1,51 @@
+// Gives every node of a large graph a home, and checks the results against the rules.
+import edgeshard { Partition, Placement, Sharder, capacity_for }
+import ./checks { check, check_partition }
+import ./streams
+
+const shard_count = 32
+
+fn sharded(edges: [(Int, Int)], homes: Map<Int, u32>) -> (Partition<Int>, List<Placement>) {
+  capacity = capacity_for(edges.size, shard_count, slack_percent: 5)
+  var sharder = Sharder<Int>.new(shard_count, capacity)
+  for node, shard in homes { sharder.set_home(node, shard) }
+
+  var placements = List<Placement>()
+  for (source, target) in edges { placements.push(sharder.add(source, target)) }
+  (sharder.finish(), placements)
+}
+
+// `graph` has these homes, and `plain` is the same graph with none.
+fn check_homes(graph: Partition<Int>, plain: Partition<Int>, homes: Map<Int, u32>) {
+  placed = plain.shards.map(shard => {
+    shard.edges.map(edge => (shard.nodes[edge.source], shard.nodes[edge.target]))
+  })
+
+  check_partition(graph, placed)
+  for node, home in homes {
+    if graph.replicas_of(node).any(replica => replica.shard == home) {
+      check(graph.master_of(node)?.shard == home, "a master is at home if it has an edge there")
+    }
+  }
+}
+
+fn main() {
+  edges = streams.power_law(1_000_000, 1)
+  (plain, plain_placements) = sharded(edges, Map())
+
+  // Each node's home is the highest-numbered shard that it's on.
+  var homes = Map<Int, u32>()
+  for shard in plain.shards {
+    for node in shard.nodes { homes[node] = shard.index }
+  }
+
+  (graph, placements) = sharded(edges, homes)
+  check(placements == plain_placements, "homes move no edge of the stream")
+  check(homes.all((node, home) => graph.master_of(node)?.shard == home), "every master is at home")
+  check_homes(graph, plain, homes)
+
+  (plain_better, plain_moves) = plain.improve()
+  (better, moves) = graph.improve()
+  check(moves == plain_moves, "homes move no edge in improving")
+  check_homes(better, plain_better, homes)
+}
