@@ -77,7 +77,7 @@ pub fn Sharder.new(
   claim result.shard_count() == shard_count and result.capacity() == capacity
   claim result.max_lead() == max_lead
   claim every shard in 0..shard_count { result.edges_on(shard).is_empty() }
-  claim every node: Node { result.degree(node) == 0 }
+  claim every node: Node { result.degree(node) == 0 and result.home_of(node) is none }
 
   Sharder {
     loads: Loads.new(shard_count, capacity, max_lead),
@@ -99,6 +99,7 @@ pub fn Sharder.add(edit self, source: Node, target: Node) -> ignorable Placement
   claim if fails { identical(self, before) }
   claim @shard_count() == before.shard_count() and @capacity() == before.capacity()
   claim @max_lead() == before.max_lead()
+  claim every node: Node { @home_of(node) == before.home_of(node) }
 
   // One shard that had room gains the edge, and no node's number ever changes.
   claim if succeeds {
@@ -152,6 +153,15 @@ pub fn Sharder.add(edit self, source: Node, target: Node) -> ignorable Placement
 // edge, so it only applies in a partition that has one of the node's edges there. It panics if
 // there's no such shard.
 pub fn Sharder.set_home(edit self, node: Node, shard: Int) {
+  // It only returns for a shard that exists, and changes nothing but this node's home.
+  claim 0 <= shard < @shard_count()
+  claim @home_of(node) is some(home) and home == shard
+  claim every other: Node {
+    other == node or @home_of(other) == (old self).home_of(other)
+  }
+
+  claim @differs_only_in_homes(old self)
+
   if not (0 <= shard < @edges.size) {
     panic("a home has to be one of the {@edges.size} shards, and {shard} isn't")
   }
@@ -167,6 +177,7 @@ pub fn Sharder.finish(take self) -> Partition<Node> {
     shard.nodes == (old self).nodes_on(index) and shard.edges == (old self).edges_on(index)
   }
 
+  claim every node: Node { result.home_of(node) == (old self).home_of(node) }
   claim every shard in result.shards { shard.edges.size <= (old self).capacity() }
   claim every shard in result.shards {
     every other in result.shards { shard.edges.size - other.edges.size <= (old self).max_lead() }
@@ -182,6 +193,13 @@ pub spec fn Sharder.shard_count(self) -> Int { @edges.size }
 pub spec fn Sharder.capacity(self) -> Int { @loads.capacity }
 pub spec fn Sharder.max_lead(self) -> Int { @loads.max_lead }
 pub spec fn Sharder.degree(self, node: Node) -> Int { @directory.degree(node) }
+pub spec fn Sharder.home_of(self, node: Node) -> u32? { @homes.get(node) }
+
+pub spec fn Sharder.differs_only_in_homes(self, other: Sharder<Node>) -> Bool {
+  identical(@loads, other.loads)
+    and identical(@directory, other.directory)
+    and @edges == other.edges
+}
 
 pub spec fn Sharder.has_room(self, shard: Int) -> Bool {
   load = @edges_on(shard).size

@@ -15,6 +15,9 @@ pub fn Partition.improve(self) -> (Partition<Node>, Moves) {
   // It has the same nodes, and takes them in the same order to choose their masters.
   claim after.arrivals() == @arrivals()
 
+  // Every home carries over, even one that doesn't apply in either partition.
+  claim every node: Node { after.home_of(node) == @home_of(node) }
+
   // It's never less even.
   claim after.shards.size == @shards.size
   claim every shard in after.shards {
@@ -107,6 +110,7 @@ fn moves_for(targets: [List<u32>]) -> Moves {
 fn Partition.rearranged(self, record: Moves) -> Partition<Node> {
   proved require record.old_places.size == @shards.size
   claim has_every_place(record.old_places, result.shards) and result.arrivals() == @arrivals()
+  claim identical(result.homes, @homes)
   claim every index, shard in result.shards {
     @are_edges_at(record.old_places[index], shard.nodes, shard.edges)
   }

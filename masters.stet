@@ -12,6 +12,7 @@ pub fn choose_masters<Node: Key + Copy + Owned>(
   claim are_copies(directory.nodes, result)
   claim every _, footprint in directory.footprints { agree(footprint.replicas, result) }
   claim are_spread(with_homes(directory.footprints, homes), result)
+  claim every node in with_homes(directory.footprints, homes) { keeps_home(node, result) }
 
   var masters = List.filled_by(directory.nodes.size, shard => {
     List.filled_by(directory.nodes[shard].size, local => Replica {
@@ -27,6 +28,7 @@ pub fn choose_masters<Node: Key + Copy + Owned>(
     invariant are_copies(directory.nodes, masters)
     invariant choices.size == turn and counts.size == directory.nodes.size
     invariant every done in 0..turn { agree(nodes[done].replicas, masters) }
+    invariant every done in 0..turn { keeps_home(nodes[done], masters) }
     invariant every done in 0..turn { choices[done] == choice_for(nodes[done], masters) }
     invariant every shard, count in counts { count == masters_on(shard, nodes, choices) }
     invariant every done in 0..turn {
@@ -117,6 +119,13 @@ pub spec fn are_copies<Node: Exact + Equal>(nodes: [List<Node>], masters: [List<
   masters.size == nodes.size and every shard, row in nodes {
     masters[shard].size == row.size
       and every local, node in row { is_copy_of(nodes, masters[shard][local], node) }
+  }
+}
+
+// If the node has a copy at its home, that one is the master.
+spec fn keeps_home(node: Whereabouts, masters: [List<Replica>]) -> Bool {
+  every replica in node.replicas {
+    if node.home == replica.shard { master_at(masters, replica) == replica }
   }
 }
 

@@ -37,6 +37,12 @@ pub type Partition<Node: Key + Copy + Owned> {
       @master_named_by(replica) == @master_named_by(footprint.replicas[0])
     }
   }
+  // A copy that's at its node's home is the master.
+  claim every node, footprint in @footprints {
+    every replica in footprint.replicas {
+      if @home_of(node) == replica.shard { @master_named_by(replica) == replica }
+    }
+  }
   // Unless it's at home, each master went to the shard that had the fewest, of those with a copy.
   claim are_spread(with_homes(@footprints, @homes), @shards.map(shard => shard.masters))
   // What one shard sends is what the other receives, in order, and no shard waits in vain.
@@ -77,6 +83,7 @@ pub fn build<Node: Key + Copy + Owned>(
   proved require every index, nodes in directory.nodes { is_compact(nodes.size, edges[index]) }
   claim result.shards.size == old edges.size
   claim result.arrivals() == (old directory).footprints.keys()
+  claim identical(result.homes, old homes)
   claim every index, shard in result.shards {
     shard.nodes == (old directory).nodes[index] and shard.edges == (old edges)[index]
   }
@@ -160,6 +167,11 @@ pub fn Partition.master_of(self, node: Node) -> Replica? {
     @node_at(master) == node and has_edge_at(@shards[master.shard].edges, master.local)
   }
 
+  // It's at the node's home, whenever the node is on that shard.
+  claim every shard in @shards {
+    if @home_of(node) == shard.index and shard.nodes.has(node) { result?.shard == shard.index }
+  }
+
   // Every copy knows where it is, and it's the only one that takes itself for the master.
   claim every shard in @shards {
     every local in 0..shard.nodes.size {
@@ -189,6 +201,8 @@ pub fn Partition.master_of(self, node: Node) -> Replica? {
 
 // The nodes, in the order that their masters are chosen.
 pub spec fn Partition.arrivals(self) -> [Node] { @footprints.keys() }
+
+pub spec fn Partition.home_of(self, node: Node) -> u32? { @homes.get(node) }
 
 pub spec fn Partition.node_at(self, replica: Replica) -> Node? {
   try (try @shards.get(replica.shard)).nodes.get(replica.local)

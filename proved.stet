@@ -1,6 +1,6 @@
 // This file is only here for its proofs, which follow a whole stream from `new` to `finish`. It has
 // no "pub module" line, so the package's users can't import it.
-import ./edgeshard { Lead, Partition, ShardCount, Sharder }
+import ./edgeshard { Lead, Partition, Placement, ShardCount, Sharder }
 import ./footprint { Footprint }
 
 pub data NamedEdge<Node: Owned> { source: Node, target: Node }
@@ -102,6 +102,32 @@ spec fn endpoints_among<Node: Owned + Equal>(nodes: [Node], edge: NamedEdge<Node
   Int(nodes.has(edge.source)) + Int(nodes.has(edge.target))
 }
 
+// Places an edge in two streams that differ only in their homes. It goes to the same place in both,
+// and they still differ in nothing else, so the same holds for the next edge.
+pub fn place_in_both<Node: Key + Copy + Owned>(
+  edit first: Sharder<Node>,
+  edit second: Sharder<Node>,
+  edge: NamedEdge<Node>,
+) -> (Placement, Placement) {
+  proved require first.differs_only_in_homes(second)
+  claim first.differs_only_in_homes(second)
+  claim if succeeds { result.0 == result.1 }
+
+  (first.add(edge.source, edge.target), second.add(edge.source, edge.target))
+}
+
+// `Sharder.set_home` panics for a shard that doesn't exist, so this says that it takes any other.
+pub fn set_home_in_range<Node: Key + Copy + Owned>(
+  edit sharder: Sharder<Node>,
+  node: Node,
+  shard: Int,
+) {
+  proved require 0 <= shard < sharder.shard_count()
+  claim never panics
+
+  sharder.set_home(node, shard)
+}
+
 // The claim on `Sharder.add` allows any panic in `count_edge`, so this says when there's none.
 pub fn count_edge_below_limit(edit footprint: Footprint) {
   require footprint.degree < 1 << 56
@@ -123,6 +149,9 @@ pub data Account { bank: Text?, branch: (Int, Int), number: List<u8> }
 fn use_every_call<Node: Key + Copy + Owned>(node: Node) {
   edge = NamedEdge<Node> { source: node, target: node }
   _ = place_without_lead<Node>(1, 1, [], edge)
+  var plain = Sharder<Node>.new(1, 1), with_home = copy plain
+  set_home_in_range<Node>(edit with_home, node, 0)
+  _ = place_in_both<Node>(edit plain, edit with_home, edge)
   (graph, _) = shard_stream<Node>(1, 1, 1, [edge])
   _ = graph.master_of(node)
   _ = graph.improve().1.carry<Node>([[node]])
