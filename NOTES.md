@@ -22,7 +22,6 @@
 ## Other rules
 - If several shards suit an edge equally and have as many edges, it goes to the one with the lowest number. Masters break ties the same way, so the same stream always gives the same partition.
 - A copied node's master that isn't at home goes to whichever of its shards has the fewest masters so far. Masters at home and nodes that are on one shard are counted first, once each. The rest are taken in the order that their first edges arrived in the stream, however often the partition has been improved.
-- Naming a home doesn't add a node. One that's on no edge has no master, and isn't counted anywhere.
 - Improving fills shards up to the old fullest's load while the rest can still reach the old emptiest's, so more shards can end at those two bounds than were there before.
 - A loop adds 2 to its node's degree, and each repeat of an edge counts again.
 - A shard's exchange lists aren't sorted by peer. Within a list, nodes are in the order of the mirrors' local numbers.

@@ -35,6 +35,7 @@ demo/main.stet goes on to run a whole gather and spread. A node can be any value
 | `capacity_for(edge_count, shard_count, slack_percent = 0)` | Returns a capacity that fits that many edges. |
 | `Sharder<Node>.new(shard_count, capacity, max_lead)` | Starts a stream. The capacity is the most edges that a shard may hold, and `max_lead` is optional. |
 | `sharder.add(source, target)` | Places an edge, and returns its shard and local numbers, which never change in this partition. It fails with `Full` if every shard is. Loops and repeated edges are kept. |
+| `sharder.set_home(node, shard)` | Asks for a node's master to be on that shard. It applies if one of the node's edges is there. |
 | `sharder.finish()` | Picks the masters, builds the lists, and returns a `Partition`. |
 | `graph.shards` | The shards, in order. |
 | `graph.master_of(node)`, `graph.replicas_of(node)` | Find a node's master or all of its copies, each as a shard and a local number. |
@@ -113,6 +114,7 @@ shard 1: 5-6 weighs 4.5
 
 - The result has fewer mirrors, though maybe not the fewest possible. Otherwise it equals the old partition, and `moved_count` is 0. It can be improved again.
 - No shard ends with more edges than the old fullest had, or fewer than the old emptiest had. It needs no slack.
+- **It keeps only the edges even, and not the masters.** A power law of a million edges on 32 shards had about 3,100 masters on each shard before improving, and from 20 to 10,243 after. The one in the table below has 3,096 to 3,103 before, and 23 to 10,096 after.
 - The new shards are numbered so that swapping two wouldn't leave more edges where they were. Even so, most edges of a shuffled stream change shard, so improve before you ship them if you can.
 - A new shard lists its edges by old shard and then by old position, and numbers its nodes as those edges first touch them, source before target.
 - The same partition always gives the same result, whatever its nodes are called.
@@ -132,6 +134,42 @@ These were streamed with 5% slack and no `max_lead`, and then improved once. tes
 | 50,000 members in groups of 100, and 50 hubs | 16 | 159,272 | 11,221 |
 | 250,000 followers of 4 hubs, shuffled | 8 | 218,357 | 33 |
 | Power law, in random order | 32 | 187,474 | 105,225 |
+
+## Giving a node a home
+If you already keep a node's record on a certain machine, name that shard as its home, at any time before `finish`. Its master then goes there, and the exchange lists follow.
+
+```stet
+import graphs/edgeshard { Sharder }
+
+fn main() {
+  edges = [("hub", "a"), ("hub", "b"), ("hub", "c"), ("c", "d")]
+  homes = [("hub", 1), ("a", 1)]
+
+  var sharder = Sharder<Text>.new(2, edgeshard.capacity_for(edges.size, 2))
+  for (node, home) in homes { sharder.set_home(node, home) }
+  for (source, target) in edges { sharder.add(source, target) }
+  graph = sharder.finish()
+
+  for (node, home) in homes {
+    master = graph.master_of(node) else continue
+    if master.shard == home {
+      Console.print("{node}'s master is at home, on shard {home}")
+    } else {
+      Console.print("{node} has no edge on shard {home}, so its master is on shard {master.shard}")
+    }
+  }
+}
+```
+```text
+hub's master is at home, on shard 1
+a has no edge on shard 1, so its master is on shard 0
+```
+
+**A home only applies if that shard holds one of the node's edges, so check `master_of`.** Homes never change where an edge goes, or any local number, and a master is always with one of its node's edges. A node with no edge at its home gets its master as if it had no home, and you still have to forward its value.
+
+- If a node is given a home more than once, the last one counts. A home doesn't add a node that's on no edge.
+- Masters at home are counted first, like nodes that are on one shard, and the other masters fill in around them.
+- Homes carry over to an improved partition, however often it's improved, and each applies wherever it then can. **Improving doesn't keep a node's edges at its home.** With each node of the power law above at home on its highest-numbered shard, 6,920 of 99,223 masters are still at home after improving.
 
 ## Size and speed
 The whole graph is kept in memory, and can have up to 2^32 - 1 nodes. An edge takes longer the more shards its endpoints are on, which shows with giant hubs on thousands of shards. On 8,192 shards, 2 million edges take 0.3 s as a path, 4 s as a star, and 20 s as the followers of 4 hubs in order with a `max_lead`.
@@ -165,13 +203,16 @@ The proofs are checked for three types of node: Int, Text, and a record that hol
 - With no `max_lead`, every shard that's under its capacity has room, so nothing else keeps an edge from its endpoints.
 - A shard numbers just the nodes that its edges touch, once each, with no gaps.
 - Every node has exactly one master, on a shard that holds one of its edges, and all of its copies know which it is.
-- Taking the nodes one at a time, each copied node's master goes to the first of its shards that has the fewest masters so far. Nodes that are on just one shard count from the start.
+- A node's master is at the last home that it was given, whenever the node has an edge there.
+- Taking the nodes one at a time, each other copied node's master goes to the first of its shards that has the fewest masters so far. Masters at home and nodes that are on just one shard count from the start, once each.
+- `set_home` changes nothing but that node's home. It never returns for a shard that doesn't exist, and never panics for one that does, within the limits on memory and nodes.
+- During the stream, an edge gets the same shard and local numbers whatever the homes are.
 - What one shard lists to send is exactly what the other lists to receive, in order, in both phases.
 - Each mirror is listed once to send in a gather and once to receive in a spread, with its master's shard, and nothing else is.
 - `capacity_for` returns the least capacity that has room for the edges and the slack, or the number of edges if that's smaller.
 
 The rules about where an edge goes are for the stream alone. Those about local numbers, masters and exchange lists hold for an improved partition too, and these are proved of every call of `improve` that returns:
-- The result has as many shards, and the same nodes, taken in the same order to choose their masters.
+- The result has as many shards, and the same nodes, taken in the same order to choose their masters, and the same homes.
 - It has a lower `mirror_count`, or else it's the old partition and every edge has its old place.
 - The record pairs the old places with the new ones, one to one, and each pair holds an edge between the same two nodes in the same direction.
 - A new shard lists its edges by old shard and then by old position, and `moved_count` counts those that changed shard.
@@ -186,6 +227,7 @@ The rules for placing edges and masters are each proved one choice at a time. No
 - **Large streams.** The five in the table under Keeping shards even, and a path of 2 million edges on 400,000 shards, are checked against the rules under a generous time limit. The times were measured by hand, and no test checks them or the use of memory.
 - **What improving gains.** The four graphs in its table are checked against the rules and a limit on their mirrors, with 5% slack and with none. So are a shuffled path on 400,000 shards and the followers of 4 hubs on 50,000, with none, under a generous time limit. It can miss a large gain on a dense graph in small shards: 1,000 nodes that are each joined to the same 4,000, on 4,000 shards, were measured not to improve at all.
 - **That improving is repeatable,** and gives the same record for nodes with other names or types.
+- **That homes move no edge in improving.** The record and the local numbers are compared with those for no homes, on generated graphs and on the power law of a million edges. test/large_homes.sh also checks this page's counts of that graph's masters before and after improving.
 - **Hubs on many shards.** If the emptiest shard already has an edge's hubs, their other shards aren't searched.
 - **Other types of node:** tuples, variants, lists, arrays, optionals, Frozen values, u8, Char and Bool.
 - **Orders:** that nodes get their local numbers and their masters in the order that they arrived, that an improved shard numbers its nodes as its edges first touch them, and that `replicas_of` goes by shard.
@@ -194,6 +236,6 @@ The rules for placing edges and masters are each proved one choice at a time. No
 The tests also compare every placement and every master with a slow model, and count degrees through a real gather and spread.
 
 ## What's checked at run time
-A `shard_count` or a `max_lead` below 1, a capacity, edge count or slack that's negative or above 2^56 (as `Int.max_value()` is), or a local number that a shard doesn't have, is a panic. A `Shard` that's read from bytes or JSON, or built by hand, isn't checked against the rules above.
+A `shard_count` or a `max_lead` below 1, a capacity, edge count or slack that's negative or above 2^56 (as `Int.max_value()` is), a local number that a shard doesn't have, or a home on a shard that doesn't exist, is a panic. A `Shard` that's read from bytes or JSON, or built by hand, isn't checked against the rules above.
 
 Every call of `improve` checks that no new shard has more edges than the old fullest or fewer than the old emptiest, which keeps the capacity and the lead too. It's proved never to return a partition that fails that check, but only tested that the check never panics. `carry` panics unless it's given a list for each old shard with one value for each edge.

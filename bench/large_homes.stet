@@ -1,4 +1,5 @@
-// Gives every node of a large graph a home, and checks the results against the rules.
+// Gives every node of a large graph a home, and checks the results against the rules. It prints
+// counts of masters, in the README's words.
 import edgeshard { Partition, Placement, Sharder, capacity_for }
 import ./checks { check, check_partition }
 import ./streams
@@ -29,6 +30,12 @@ fn check_homes(graph: Partition<Int>, plain: Partition<Int>, homes: Map<Int, u32
   }
 }
 
+fn master_range(graph: Partition<Int>) -> Text {
+  counts = graph.shards.map(shard => shard.masters.count(master => master.shard == shard.index))
+  sorted = counts.sorted()
+  "{sorted[0].with_commas()} to {sorted[shard_count - 1].with_commas()}"
+}
+
 fn main() {
   edges = streams.power_law(1_000_000, 1)
   (plain, plain_placements) = sharded(edges, Map())
@@ -48,4 +55,8 @@ fn main() {
   (better, moves) = graph.improve()
   check(moves == plain_moves, "homes move no edge in improving")
   check_homes(better, plain_better, homes)
+
+  Console.print("has {master_range(plain)} before, and {master_range(plain_better)} after")
+  at_home = homes.count((node, home) => better.master_of(node)?.shard == home)
+  Console.print("{at_home.with_commas()} of {homes.size.with_commas()} masters are still at home")
 }

@@ -6,7 +6,7 @@ package=$PWD
 work=$(mktemp -d)
 trap 'rm -rf "$work"' EXIT
 
-# Prints the README's first or second block of code in a language.
+# Prints one of the README's blocks of code in a language, by its number.
 block() {
   awk -v fence="\`\`\`$1" -v wanted="$2" '
     $0 == "```" { inside = 0 }
@@ -18,7 +18,7 @@ block() {
 stet new "$work/user" tool empty
 cd "$work/user"
 stet add "$package" graphs/edgeshard
-for example in 1 2; do
+for example in 1 2 3; do
   block stet $example >src/main.stet
   stet build -o "$work/example"
   "$work/example" >"$work/printed"
