@@ -162,10 +162,7 @@ pub fn Sharder.set_home(edit self, node: Node, shard: Int) {
 
   claim @differs_only_in_homes(old self)
 
-  if not (0 <= shard < @edges.size) {
-    panic("a home has to be one of the {@edges.size} shards, and {shard} isn't")
-  }
-
+  if not (0 <= shard < @edges.size) { panic("a home has to be a shard that exists") }
   @homes[node] = u32(shard)
 }
 
