@@ -195,31 +195,42 @@ The benchmark then improves the partition, on one core too. At its peak, improvi
 Improving 2 million edges takes about a second as a star or the followers of 4 hubs on 8,192 shards, and about 3 s as a path on 400,000.
 
 ## What's proved
-The proofs are checked for three types of node: Int, Text, and a record that holds a tuple, an optional and a list. Other types run the same code, but aren't proved.
-- `capacity_for`, `new`, `add`, `finish`, `master_of` and `replicas_of` never panic, unless the graph outgrows memory or the limit on nodes, or one node's degree would pass 2^56. Those limits are checked at run time. Even so, a caller's `must not panic` rejects `add`, `finish`, `mirror_count`, `improve` and `carry`, so use `must only panic explicitly`.
+The proofs are checked for three types of node: Int, Text, and a record that holds a tuple, an optional and a list. Other types run the same code, but aren't proved here.
+
+**Known fault: `stet release` fails in a program that calls `improve` with Int nodes.** Your release checks the proofs again, and one of them doesn't go through there. It does with Text, u32 or u64 nodes. REVIEWS.md has the details.
+
+**Placing edges, during the stream**
 - Every edge that's accepted is in exactly one shard, between the same nodes, and shards have no other edges.
 - No shard exceeds its capacity, or is more than `max_lead` ahead of another. An edge is refused only when every shard is at capacity, and then nothing changes.
 - Of the shards with room, an edge goes to one that needs the fewest new copies. Of those, it goes to one that copies the endpoint with more edges so far, then to the emptiest, and then to the first.
 - With no `max_lead`, every shard that's under its capacity has room, so nothing else keeps an edge from its endpoints.
-- A shard numbers just the nodes that its edges touch, once each, with no gaps.
-- Every node has exactly one master, on a shard that holds one of its edges, and all of its copies know which it is.
-- A node's master is at the last home that it was given, whenever the node has an edge there.
-- Taking the nodes one at a time, each other copied node's master goes to the first of its shards that has the fewest masters so far. Masters at home and nodes that are on just one shard count from the start, once each.
-- `set_home` changes nothing but that node's home. It never returns for a shard that doesn't exist, and never panics for one that does, within the limits on memory and nodes.
-- During the stream, an edge gets the same shard and local numbers whatever the homes are.
-- What one shard lists to send is exactly what the other lists to receive, in order, in both phases.
-- Each mirror is listed once to send in a gather and once to receive in a spread, with its master's shard, and nothing else is.
+- An edge gets the same shard and local numbers whatever the homes are.
+- `set_home` changes nothing but that node's home, and never accepts a shard that doesn't exist.
 - `capacity_for` returns the least capacity that has room for the edges and the slack, or the number of edges if that's smaller.
 
-The rules about where an edge goes are for the stream alone. Those about local numbers, masters and exchange lists hold for an improved partition too, and these are proved of every call of `improve` that returns:
-- The result has as many shards, and the same nodes, taken in the same order to choose their masters, and the same homes.
-- It has a lower `mirror_count`, or else it's the old partition and every edge has its old place.
+**Every partition, whether or not it's been improved**
+- A shard numbers just the nodes that its edges touch, once each, with no gaps.
+- Every node has exactly one master, on a shard that holds one of its edges, and all of its copies know which it is.
+- A node's master is at the last home that it was given, if the node has an edge there.
+- The other copied nodes get their masters one at a time. Each goes to whichever of the node's shards has the fewest masters so far, and a tie goes to the first. Masters at home and nodes that are on just one shard count from the start, once each.
+- What one shard lists to send is exactly what the other lists to receive, in order, in both phases.
+- Each mirror is listed once to send to its master's shard in a gather, and once to receive from there in a spread. No other copy is.
+
+**Improving**
+- The result has as many shards, the same nodes and the same homes. Its nodes get their masters in the same order as before.
+- It has a lower `mirror_count`, or else it's the old partition and every edge has its old place. That `mirror_count` counts the mirrors correctly is only tested.
 - The record pairs the old places with the new ones, one to one, and each pair holds an edge between the same two nodes in the same direction.
 - A new shard lists its edges by old shard and then by old position, and `moved_count` counts those that changed shard.
 - Swapping the numbers of two new shards wouldn't leave more edges on the shard that they came from.
 - `carry` puts each value at its edge's new place.
+- That the new shards keep the capacity and the lead is checked on every call, as the last section says.
 
-The rules for placing edges and masters are each proved one choice at a time. No proof says that the whole result is good, that `improve` finds anything better, or that it ends without a panic.
+**Panics**
+- Given valid arguments, `capacity_for`, `new`, `add`, `set_home`, `finish`, `master_of` and `replicas_of` never panic, unless the graph outgrows memory or the limit on nodes, or one node's degree would pass 2^56. Those limits are checked at run time.
+- For `improve` and `carry` that's only tested. Their rules above are proved of every call that returns.
+- If your own code says `must not panic`, it can't call `add`, `set_home`, `finish`, `mirror_count`, `improve` or `carry`. Use `must only panic explicitly`.
+
+The rules for placing edges and masters are proved one choice at a time. No proof says that the whole result is good, or that `improve` finds anything better.
 
 ## What's only tested
 - **How few copies a whole graph needs.** A power law in random order needs less than a third of the mirrors that random placement does, on 8 or 32 shards. There are also bounds for a sorted power law, a star, a path and the followers of four hubs.
