@@ -1,5 +1,66 @@
 # Reviews
 
+## 2027-01-09, of commit 370dea7 (second review)
+One new bug: `improve` can take minutes where it should take a second. The release bug in the review below is still there, and is wider than it says. I found no wrong partition.
+
+### Bug: `improve` takes minutes on many shards if a few edges arrived late
+**Input.** Each of 200,000 nodes is joined to the five before it, which makes 999,985 edges. They're streamed in order onto 40,000 shards, except that the first 15 arrive last.
+
+```stet
+import graphs/edgeshard { Sharder }
+
+fn main() {
+  (node_count, shard_count, late) = (200_000, 40_000, 15)
+
+  var edges = List<(Int, Int)>()
+  for node in 0..node_count {
+    for back in 1..=min(node, 5) { edges.push((node, node - back)) }
+  }
+
+  var sharder = Sharder<Int>.new(shard_count, edgeshard.capacity_for(edges.size, shard_count))
+  for (source, target) in edges[late..] + edges[..late] { sharder.add(source, target) }
+  graph = sharder.finish()
+
+  start = Clock.monotonic()
+  (better, _) = graph.improve()
+  Console.print("{Clock.monotonic() - start}: {graph.mirror_count()} to {better.mirror_count()}")
+}
+```
+
+**Right answer.** It returns in about a second. With 0, 14 or 16 late edges it takes under 0.4 s. README.md gives 1 s for 2 million edges on 8,192 shards and 3 s on 400,000, and doesn't warn of any slow case for improving.
+
+**What it did.** Built with `stet build`, it takes two minutes, and then returns the old partition. Doubling the nodes and the shards takes four times as long or more:
+
+| Nodes | Shards | Time to improve |
+|-:|-:|-:|
+| 25,000 | 5,000 | 1.6 s |
+| 50,000 | 10,000 | 5.9 s |
+| 100,000 | 20,000 | 24 s |
+| 200,000 | 40,000 | 122 s |
+| 400,000 | 80,000 | 678 s (on a busy machine) |
+
+Other shapes do it too. These have 5% slack:
+- The edges `(i / 4 * 4, i + 1)` for i below 655,360, on 16,384 shards with the first 26 last, take 21 s.
+- The followers of 3 hubs, `(i % 3, 3 + i / 3)` for i below 125,513, on 7,572 shards with the first 11 last, take 3.4 s. Streams of that size mostly take under 0.1 s.
+
+It's rare, and it only costs seconds or more on thousands of shards. About two dozen of 20,000 generated streams showed it, and each was in order but for a few edges.
+
+### The release bug isn't only for Int nodes
+`stet release` fails at the same claim, improving.stet:145, in a new project that calls `improve` with nodes of `type Vertex = user(u64) | page(Text)`, or of `type Id = Int where 0 <= it < 1_000_000`. README.md's warning only names Int, so try the fix on a variant too.
+
+The variant is released if it doesn't call `improve`. With `improve`, so are i32, `[u8; 16]`, `List<u8>`, a record of a u8 and an Int, and Text under `must only panic explicitly`.
+
+### Known gaps, for the owner to decide
+1. **Improving a sparse graph takes twice the memory that the README gives.** It says "about 50 to 80 more bytes an edge with Ints for nodes", but measures only a power law with ten edges for each node. With 10 million edges on 64 shards, a path or a star takes about 160 more bytes an edge, and a grid 105. The path peaks at 2.8 GB, or 3.5 GB with a home for each node, where the README's row for that size has 1.0 GB. A user who sizes a machine by it could run out.
+2. **Improving again can move half of the edges for almost nothing.** A shuffled grid of 500 by 500, with each edge in both directions, on 16 shards with 5% slack, has 3,065 mirrors once it's improved. Improving again saves 58, and moves 475,419 of its 998,000 edges. A user who has shipped the shards should look at `moved_count` first.
+
+### What else I tried
+- Times on those 20,000 streams, on 1,024 to 9,000 shards: paths, rings, grids, bands, trees and followers, with and without slack and leads, in order, reversed and with late edges. None panicked. I didn't check their partitions against a model, as the review below did.
+- Graphs with a known good cut: separate pieces that fill the shards exactly, a cube, and grids with loops or with one hub joined to every node. Equal pieces get no mirrors. Unequal ones, three to a shard on 16 shards, go from 177,657 to 1,780 where 0 is possible, which the README allows.
+- A million repeats of one edge or one loop, no edges, and 3 edges on 100,000 shards.
+- Int nodes that might collide in a hash, such as multiples of 2^32 and 2^40. They give the same mirror and move counts in the same time.
+- Finishing and improving a copy of a sharder after every edge, which leaves the original alone, and naming a home and finishing after a `Full`.
+
 ## 2027-01-09, of commit 67b60b3
 One bug: a program that improves a graph of Ints can't be released. I found no wrong partition.
 
