@@ -1,10 +1,8 @@
 #!/bin/sh
-# Adds the package to a new project as a user would, and runs the README's examples there.
+# Releases each of the README's examples in a new project as a user would, and runs it.
 set -eu
 
-package=$PWD
-work=$(mktemp -d)
-trap 'rm -rf "$work"' EXIT
+. test/lib/release.sh
 
 # Prints one of the README's blocks of code in a language, by its number.
 block() {
@@ -12,15 +10,10 @@ block() {
     $0 == "```" { inside = 0 }
     inside { print }
     $0 == fence { inside = ++seen == wanted }
-  ' "$package/README.md"
+  ' README.md
 }
 
-stet new "$work/user" tool empty
-cd "$work/user"
-stet add "$package" graphs/edgeshard
 for example in 1 2 3; do
-  block stet $example >src/main.stet
-  stet build -o "$work/example"
-  "$work/example" >"$work/printed"
+  block stet $example | release_and_run >"$work/printed"
   block text $example | diff - "$work/printed"
 done

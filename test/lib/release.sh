@@ -1,0 +1,40 @@
+# Releases programs as the package's users do. Scripts source this from the package's folder.
+
+package=$PWD
+work=$(mktemp -d)
+trap 'rm -rf "$work"' EXIT
+
+# Releases the program on standard input, and prints what it prints. A release proves the package's
+# claims again for the user's own types, without the proofs that the package saved. So each program
+# gets a new project and an empty cache.
+release_and_run() (
+  folder=$(mktemp -d "$work/XXXXXX")
+  export STET_CACHE="$folder/cache"
+  program=$(cat)
+
+  stet new "$folder/user" tool empty >&2
+  cd "$folder/user"
+  stet add "$package" graphs/edgeshard >&2
+  printf '%s\n' "$program" >src/main.stet
+  stet release >&2
+  out/main
+)
+
+# Releases a program that improves a graph of one edge. It takes the type of the nodes, the edge's
+# two ends, and any line that the program needs at its top.
+release_with_nodes() {
+  echo "Releasing with nodes of type $1" >&2
+  release_and_run >"$work/printed" <<EOF
+import graphs/edgeshard { Sharder }
+
+${4:-}
+
+fn main() {
+  var sharder = Sharder<$1>.new(2, 3)
+  sharder.add($2, $3)
+  (graph, _) = sharder.finish().improve()
+  Console.print("{graph.mirror_count()}")
+}
+EOF
+  echo 0 | diff - "$work/printed"
+}
