@@ -1,5 +1,6 @@
 #!/bin/sh
 # Releases a user's program that improves a partition, with a few types of node.
+# slow/release_nodes.sh has many more.
 set -eu
 
 . test/lib/release.sh

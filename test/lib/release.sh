@@ -17,6 +17,14 @@ release_and_run() (
   stet add "$package" graphs/edgeshard >&2
   printf '%s\n' "$program" >src/main.stet
   stet release >&2
+
+  # A search's length depends on the type of node and on the rest of the program. So a proof that
+  # only just passes here would fail for some other user, and needs more steps.
+  if [ -d proofs/found ]; then
+    echo "These proofs took a long search:" $(ls proofs/found) >&2
+    exit 1
+  fi
+
   out/main
 )
 
