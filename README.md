@@ -195,9 +195,7 @@ The benchmark then improves the partition, on one core too. At its peak, improvi
 Improving 2 million edges takes about a second as a star or the followers of 4 hubs on 8,192 shards, and about 3 s as a path on 400,000.
 
 ## What's proved
-The proofs are checked for three types of node: Int, Text, and a record that holds a tuple, an optional and a list. Other types run the same code, but aren't proved here.
-
-**Known fault: `stet release` fails in a program that calls `improve` with Int nodes.** Your release checks the proofs again, and one of them doesn't go through there. It does with Text, u32 or u64 nodes. REVIEWS.md has the details.
+The proofs are checked for three types of node: Int, Text, and a record that holds a tuple, an optional and a list. Other types run the same code, but aren't proved here. Your release proves some of these rules again, for your own type.
 
 **Placing edges, during the stream**
 - Every edge that's accepted is in exactly one shard, between the same nodes, and shards have no other edges.
@@ -241,6 +239,7 @@ The rules for placing edges and masters are proved one choice at a time. No proo
 - **That homes move no edge in improving.** The record and the local numbers are compared with those for no homes, on generated graphs and on the power law of a million edges. test/large_homes.sh also checks this page's counts of that graph's masters before and after improving.
 - **Hubs on many shards.** If the emptiest shard already has an edge's hubs, their other shards aren't searched.
 - **Other types of node:** tuples, variants, lists, arrays, optionals, Frozen values, u8, Char and Bool.
+- **That your program can be released.** The examples on this page are each released in a new project with nothing cached, and so are programs that improve a graph of Ints, of ranged Ints and of a variant. None may need a long search for a proof. slow/release_nodes.sh, which is run by hand, brings that to 24 types of node.
 - **Orders:** that nodes get their local numbers and their masters in the order that they arrived, that an improved shard numbers its nodes as its edges first touch them, and that `replicas_of` goes by shard.
 - `node_count`, `mirror_count`, the numbers in a `Full`, writing a shard as bytes or JSON, and the examples on this page.
 

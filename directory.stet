@@ -61,11 +61,12 @@ pub fn Directory.add_endpoint(edit self, node: Node, shard: u32) -> u32 {
   claim @nodes
     == (old @nodes).with_item_at(shard, if before.has(node) { before } else { before + [node] })
   claim result < @nodes[shard].size and @nodes[shard][result] == node
+  claim result <= before.size and @nodes[shard].size == max(before.size, result + 1)
   claim every other: Node {
     @degree(other) == (old self).degree(other) + Int(other == node)
   }
 
-  claim if (old @footprints).has(node) { @footprints.keys() == (old @footprints).keys() }
+  claim if (old @footprints).keys().has(node) { @footprints.keys() == (old @footprints).keys() }
 
   // A shard's nodes are distinct keys of a Map, so there are fewer than 2^32 of them.
   proof pigeonhole(before, known => known, @footprints.keys())

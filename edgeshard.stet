@@ -144,6 +144,13 @@ pub fn Sharder.add(edit self, source: Node, target: Node) -> ignorable Placement
     target: @directory.add_endpoint(target, shard),
   }
 
+  // An end that's new to the shard got the next number, so there's still no gap.
+  proof shards.stays_compact(
+    before.directory.nodes[shard].size,
+    @directory.nodes[shard].size,
+    @edges[shard],
+    edge,
+  )
   @edges[shard].push(edge)
   @loads.add_edge(shard)
   Placement { shard, edge }

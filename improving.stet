@@ -166,6 +166,10 @@ fn Partition.renumbered_edges(
 
     shard = @shards[place.shard]
     edge = shard.edges[place.position]
+
+    // Both ends have arrived already, so adding them keeps the order of the nodes.
+    proof has_arrived(self, place.shard, edge.source)
+    proof has_arrived(self, place.shard, edge.target)
     edges.push(Edge {
       source: directory.add_endpoint(shard.nodes[edge.source], index),
       target: directory.add_endpoint(shard.nodes[edge.target], index),
@@ -173,6 +177,11 @@ fn Partition.renumbered_edges(
   }
 
   edges
+}
+
+proof fn has_arrived<Node: Key + Copy + Owned>(graph: Partition<Node>, shard: Int, local: Int) {
+  require 0 <= shard < graph.shards.size and 0 <= local < graph.shards[shard].nodes.size
+  claim graph.arrivals().has(graph.shards[shard].nodes[local])
 }
 
 // Whether a local graph's edges are the ones at these old places, in order.

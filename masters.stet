@@ -36,6 +36,14 @@ pub fn choose_masters<Node: Key + Copy + Owned>(
     }
 
     footprint = directory.footprints.value_at(turn)
+
+    // No two nodes share a copy, so this choice leaves the earlier ones alone.
+    prove every done in 0..turn {
+      every replica in nodes[done].replicas {
+        not is_among(footprint.replicas, replica.shard, replica.local)
+      }
+    }
+
     if footprint.replicas.size < 2 {
       spec choices += [none]
       continue
@@ -82,10 +90,18 @@ fn fixed_master_counts<Node: Key + Copy + Owned>(
   }
 
   var counts = List.filled(directory.nodes.size, 0)
-  for node, footprint in directory.footprints {
+  spec nodes = with_homes(directory.footprints, homes)
+  for turn in 0..directory.footprints.size {
+    // The prover can find these itself, but only by a long search.
+    invariant counts.size == directory.nodes.size
+    invariant every shard, count in counts {
+      count == nodes[..turn].count(node => is_fixed_on(node, shard))
+    }
+
+    footprint = directory.footprints.value_at(turn)
     if footprint.replicas is [only] {
       counts[only.shard] += 1
-    } else if copy_at_home(node, footprint, homes) is some(at_home) {
+    } else if copy_at_home(directory.footprints.key_at(turn), footprint, homes) is some(at_home) {
       counts[at_home.shard] += 1
     }
   }

@@ -2,7 +2,7 @@
 part improving
 
 import ./adjacency { Adjacency }
-import ./directory { Directory }
+import ./directory { Directory, is_copy_of }
 import ./exchange { correspond, list_masters, list_mirrors, are_mirror_lists }
 import ./footprint { Footprint, Replica }
 import ./growth
@@ -130,6 +130,17 @@ pub fn build<Node: Key + Copy + Owned>(
     })
   }
 
+  // The directory's copies are the shards', so no shard has a node twice.
+  prove every node, footprint in footprints {
+    every replica in footprint.replicas { is_copy_of(all_nodes, replica, node) }
+  }
+
+  prove every shard in shards {
+    every later, node in shard.nodes {
+      every earlier in 0..later { shard.nodes[earlier] != node }
+    }
+  }
+
   prove every sender in shards {
     every receiver in shards {
       lists_match(sender, receiver, :gather) and lists_match(receiver, sender, :spread)
@@ -194,6 +205,15 @@ pub fn Partition.master_of(self, node: Node) -> Replica? {
     every local in 0..shard.nodes.size {
       if shard.nodes[local] == node { shard.masters[local] == @master_named_by(replica) }
     }
+  }
+
+  // A shard that has the node has one of its copies, which is the master if it's at home.
+  prove every shard in @shards {
+    if shard.nodes.has(node) { @footprints[node].is_on(shard.index) }
+  }
+
+  prove every other in @footprints[node].replicas {
+    if @home_of(node) == other.shard { @master_named_by(replica) == other }
   }
 
   @shards[replica.shard].masters[replica.local]

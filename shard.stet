@@ -50,6 +50,14 @@ pub spec fn is_compact(node_count: Int, edges: [Edge]) -> Bool {
     and every local in 0..node_count { has_edge_at(edges, local) }
 }
 
+// A local graph stays compact if each end of a new edge is a node that it has, or else the next.
+pub proof fn stays_compact(old_count: Int, node_count: Int, edges: [Edge], edge: Edge) {
+  require is_compact(old_count, edges)
+  require edge.source <= old_count and edge.target <= max(old_count, edge.source + 1)
+  require node_count == max(max(old_count, edge.source + 1), edge.target + 1)
+  claim is_compact(node_count, edges + [edge])
+}
+
 pub spec fn has_edge_at(edges: [Edge], local: Int) -> Bool {
   any edge in edges { edge.source == local or edge.target == local }
 }
