@@ -1,47 +1,7 @@
 // Improves large partitions, checks the results against the rules, and prints their mirrors.
-import edgeshard { Moves, Partition, ShardCount, Sharder, capacity_for }
-import ./checks { check, check_partition }
+import edgeshard { ShardCount }
+import ./checks { check, checked_improvement, sharded }
 import ./streams { shuffled }
-
-fn sharded<Node: Key + Copy + Owned>(
-  edges: [(Node, Node)],
-  shard_count: ShardCount,
-  slack_percent: Size,
-) -> Partition<Node> {
-  var sharder = Sharder<Node>.new(shard_count, capacity_for(edges.size, shard_count, slack_percent))
-  for (source, target) in edges { sharder.add(source, target) }
-  sharder.finish()
-}
-
-fn checked_improvement(graph: Partition<Int>) -> (Partition<Int>, Moves) {
-  (better, moves) = graph.improve()
-  check(better.mirror_count() < graph.mirror_count() or moves.moved_count == 0, "never worse")
-
-  loads = graph.shards.map(shard => shard.edges.size).sorted()
-  check(
-    better.shards.all(shard => loads[0] <= shard.edges.size <= loads[loads.size - 1]),
-    "never less even",
-  )
-
-  var placed = List.filled(graph.shards.size, List<(Int, Int)>())
-  var flows = Map<(u32, u32), Int>()
-  for shard in graph.shards {
-    for position, edge in shard.edges {
-      to = moves.new_places[shard.index][position]
-      check(to.position == placed[to.shard].size, "edges are in order of their old places")
-      placed[to.shard].push((shard.nodes[edge.source], shard.nodes[edge.target]))
-      flows.increment((shard.index, to.shard))
-    }
-  }
-
-  for (a, b), count in flows {
-    staying = (flows.get((a, a)) else 0) + (flows.get((b, b)) else 0)
-    check(count + (flows.get((b, a)) else 0) <= staying, "no needless moves")
-  }
-
-  check_partition(better, placed)
-  (better, moves)
-}
 
 // Prints a row of the README's table.
 fn report(stream: Str, shard_count: ShardCount, most_mirrors: Int, edges: [(Int, Int)]) {

@@ -57,6 +57,26 @@ pub fn grid(width: Size, height: Size) -> List<(Int, Int)> {
   edges
 }
 
+// Each node in turn arrives with its edges to the `width` nodes before it, nearest first.
+pub fn band(node_count: Size, width: Size) -> List<(Int, Int)> {
+  var edges = List<(Int, Int)>()
+  for node in 0..node_count {
+    for back in 1..=min(node, width) { edges.push((node, node - back)) }
+  }
+
+  edges
+}
+
+// A path of stars in order. Each has `width` edges, and its last leads to the next one's center.
+pub fn stars(edge_count: Size, width: Size) -> List<(Int, Int)> {
+  List.filled_by(edge_count, at => (at / width * width, at + 1))
+}
+
+// Moves the first few edges to the end.
+pub fn with_late(edges: [(Int, Int)], late_count: Size) -> List<(Int, Int)> {
+  edges[late_count..] + edges[..late_count]
+}
+
 // Counts the mirrors that placing each edge on a random shard would make.
 pub fn mirrors_at_random(edges: [(Int, Int)], shard_count: Int) -> Int {
   var rng = random.new(99)
