@@ -4,11 +4,10 @@ import tasks
 import ./checks { check, checked_improvement, sharded }
 import ./streams { with_late }
 
-// This is over ten times what these streams need. It's CPU time, so a busy machine doesn't matter.
-const time_per_edge = 5us
-
+// The limit is about ten times what these streams need. It's on CPU time, so that other work on the
+// machine doesn't count.
 fn improves_in_time(graph: Partition<Int>) -> Bool {
-  limit = time_per_edge * graph.shards.sum(shard => shard.edges.size)
+  limit = 200ms + 5us * graph.shards.sum(shard => shard.edges.size)
   tasks.isolated(limits: tasks.Limits { cpu: :total(limit) }, () => {
     _ = graph.improve()
   }) catch tasks.StopReport(_) {
@@ -29,7 +28,43 @@ fn check_case(graph: Partition<Int>, mirrors_before: Int, mirrors_after: Int) {
   }
 }
 
+// A stall needs the new shards to be cut at just the wrong offset from the old ones. So this tries
+// every amount of spare room in a shard, with every number of late edges that one could hold. Small
+// shards make a stall longest.
+fn count_stalls(shape: Str, edges: [(Int, Int)]) -> Int {
+  var count = 0
+  for load in 3..=6 {
+    shard_count = edges.size / load
+    for spare in 0..load {
+      for late_count in 0..load {
+        stream = with_late(edges[..shard_count * load - spare], late_count)
+        if improves_in_time(sharded<Int>(stream, shard_count, slack_percent: 0)) { continue }
+        Log.line("{shape} stalls at a load of {load}, with {spare} spare and {late_count} late")
+        count += 1
+      }
+    }
+  }
+
+  count
+}
+
+fn check_every_offset() {
+  size = 20_000
+  var stall_count = 0
+  for width in 1..=5 {
+    stall_count += count_stalls("stars of {width}", streams.stars(size, width))
+      + count_stalls("band of {width}", streams.band(size / width, width))
+      + count_stalls("grid of {width}", streams.grid(width, size / (2 * width - 1)))
+      + count_stalls("tree of {width}", streams.tree(size, width))
+      + count_stalls("followers of {width}", streams.followers_in_order(size / width, width))
+  }
+
+  check(stall_count == 0, "no order of a stream stalls improving")
+}
+
 fn main() {
+  check_every_offset()
+
   var band = with_late(streams.band(200_000, 5), 15)
   check_case(sharded<Int>(band, 40_000, slack_percent: 0), 199_995, 199_995)
   band.swap(500_000, 501_000)
@@ -38,6 +73,6 @@ fn main() {
   stars = with_late(streams.stars(655_360, 4), 26)
   check_case(sharded<Int>(stars, 16_384, slack_percent: 5), 15_604, 15_604)
 
-  followers = with_late(List.filled_by(125_513, at => (at % 3, 3 + at / 3)), 11)
+  followers = with_late(streams.followers_in_order(41_838, 3)[..125_513], 11)
   check_case(sharded<Int>(followers, 7572, slack_percent: 5), 20_922, 20_922)
 }

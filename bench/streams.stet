@@ -16,9 +16,9 @@ fn draw_node(edit rng: random.Rng, node_count: Int) -> Int {
   (rng.float().powi(6) * F64(node_count)).to_int() else panic("it's below node_count")
 }
 
-// One follower after another arrives with an edge from each of 4 hubs.
-pub fn followers_in_order(follower_count: Size) -> List<(Int, Int)> {
-  List.filled_by(4 * follower_count, at => (at % 4, 4 + at / 4))
+// One follower after another arrives with an edge from each hub.
+pub fn followers_in_order(follower_count: Size, hub_count: Size = 4) -> List<(Int, Int)> {
+  List.filled_by(hub_count * follower_count, at => (at % hub_count, hub_count + at / hub_count))
 }
 
 // The same edges, in random order.
@@ -70,6 +70,11 @@ pub fn band(node_count: Size, width: Size) -> List<(Int, Int)> {
 // A path of stars in order. Each has `width` edges, and its last leads to the next one's center.
 pub fn stars(edge_count: Size, width: Size) -> List<(Int, Int)> {
   List.filled_by(edge_count, at => (at / width * width, at + 1))
+}
+
+// A tree, level by level, whose nodes each have `width` children.
+pub fn tree(edge_count: Size, width: Size) -> List<(Int, Int)> {
+  List.filled_by(edge_count, at => (at / width, at + 1))
 }
 
 // Moves the first few edges to the end.
