@@ -19,6 +19,7 @@
 13. A node's master is at the last home that it was given, whenever that shard holds one of its edges, however often the partition has been improved.
 14. A program that names no home gets the answers and the speed that it would if there were no homes.
 15. A program that uses the package as README.md shows can be released, in a new project with nothing cached.
+16. Neither very many shards nor the order of the stream stalls improving.
 
 ## Other rules
 - If several shards suit an edge equally and have as many edges, it goes to the one with the lowest number. Masters break ties the same way, so the same stream always gives the same partition.
