@@ -183,7 +183,7 @@ bench/main.stet times a power-law graph, and compares it with placing edges at r
 | 10 million | 1 million | 1,024 | 10 s | 4.9 | 14.0 |
 | 50 million | 5 million | 64 | 40 s | 3.3 | 9.5 |
 
-The benchmark then improves the partition, on one core too. At its peak, improving takes about 50 to 80 more bytes an edge with Ints for nodes, and the record keeps at least 32 of those. The memory here is the peak of a program that streams these edges and keeps only the partitions.
+The benchmark then improves the partition, on one core too. The memory here is the peak of a program that streams these edges and keeps only the partitions.
 
 | Edges | Shards | Mirrors before | After | Time to improve | Memory without improving | With it |
 |-:|-:|-:|-:|-:|-:|-:|
@@ -193,6 +193,18 @@ The benchmark then improves the partition, on one core too. At its peak, improvi
 | 50 million | 64 | 11,407,725 | 6,895,691 | 66 s | 1.5 GB | 4.5 GB |
 
 Improving 2 million edges takes about a second as a star or the followers of 4 hubs on 8,192 shards, and about 3 s as a path on 400,000.
+
+**To estimate the peak memory,** add up these bytes. A sparse graph has about as many nodes as edges, so it needs several times as much as that table's.
+
+| For each | Without improving | With it |
+|-|-:|-:|
+| Edge | 10 | 55 |
+| Node | 110 | 230 |
+| Mirror, before improving | 60 | 90 |
+
+A path or a star of 10 million edges on 64 shards has hardly any mirrors, so that gives 1.2 GB and 2.9 GB, and they peak at 1.3 GB and 2.9 GB. The power law of that size has a million nodes and 2.3 million mirrors, which gives 0.3 GB and 1.0 GB, as measured. If you don't know your mirrors yet, allow 1 to 4 for each node, as the power law has on 8 to 1,024 shards.
+
+The estimate was within a quarter of the measured peak for the four power laws above, and for 10 million edges on 64 shards as a path, a star, a binary tree, a grid, the followers of 4 hubs, and dense and sparse random graphs. All had Ints for nodes, 5% slack and no homes. Larger nodes such as Text need more. A home adds about 40 bytes, or 75 with improving, and a shard up to 1 KB.
 
 ## What's proved
 The proofs are checked for three types of node: Int, Text, and a record that holds a tuple, an optional and a list. Other types run the same code, but aren't proved here. Your release proves some of these rules again, for your own type.
