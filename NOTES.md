@@ -1,8 +1,5 @@
 # Notes
 
-## Open questions
-- **What should happen when a node's home holds none of its edges?** The ticket on homes puts the master there, but SPEC.md and rule 5 put it on a shard that holds one of the node's edges, and rule 12 forbids moving an edge or adding a local number for it. Those rules win: the master is chosen as if the node had no home, and the user still has to forward that value. The home is remembered, and applies in any improved partition that has one of the node's edges there. Improving can also take a node's last edge off its home, and the master then leaves too. Should a master be allowed on a shard with none of its edges?
-
 ## Rules that must always hold
 1. Every edge that I add is in exactly one shard, between the same two nodes.
 2. No shard has more edges than its capacity, and no edge is refused while a shard has room.

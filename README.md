@@ -167,9 +167,11 @@ a has no edge on shard 1, so its master is on shard 0
 
 **A home only applies if that shard holds one of the node's edges, so check `master_of`.** Homes never change where an edge goes, or any local number, and a master is always with one of its node's edges. A node with no edge at its home gets its master as if it had no home, and you still have to forward its value.
 
+**Homes that were chosen before the stream seldom apply.** With each node of the power law above at home on the remainder of its number by 32, only 8,933 of 99,223 masters are at home when the stream is finished, which is about 9%.
+
 - If a node is given a home more than once, the last one counts. A home doesn't add a node that's on no edge.
 - Masters at home are counted first, like nodes that are on one shard, and the other masters fill in around them.
-- Homes carry over to an improved partition, however often it's improved, and each applies wherever it then can. **Improving doesn't keep a node's edges at its home.** With each node of the power law above at home on its highest-numbered shard, 7,340 of 99,223 masters are still at home after improving.
+- Homes carry over to an improved partition, however often it's improved, and each applies wherever it then can. **Improving doesn't keep a node's edges at its home.** If each node of that power law is at home on the highest-numbered shard that the stream put it on, 7,340 of 99,223 masters are still at home after improving.
 
 ## Size and speed
 The whole graph is kept in memory, and can have up to 2^32 - 1 nodes. An edge takes longer the more shards its endpoints are on, which shows with giant hubs on thousands of shards. On 8,192 shards, 2 million edges take 0.3 s as a path, 4 s as a star, and 20 s as the followers of 4 hubs in order with a `max_lead`.
@@ -249,7 +251,7 @@ The rules for placing edges and masters are proved one choice at a time. No proo
 - **What improving gains.** The four graphs in its table are checked against the rules and a limit on their mirrors, with 5% slack and with none. So are a shuffled path on 400,000 shards and the followers of 4 hubs on 50,000, with none, under a generous time limit. It can miss a large gain on a dense graph in small shards: 1,000 nodes that are each joined to the same 4,000, on 4,000 shards, were measured not to improve at all.
 - **That improving doesn't stall.** test/large_late.sh improves over 2,000 streams that are in order but for a few late edges, on up to 40,000 shards. Each has a limit on CPU time that's in proportion to its edges.
 - **That improving is repeatable,** and gives the same record for nodes with other names or types.
-- **That homes move no edge in improving.** The record and the local numbers are compared with those for no homes, on generated graphs and on the power law of a million edges. test/large_homes.sh also checks this page's counts of that graph's masters before and after improving.
+- **That homes move no edge in improving.** The record and the local numbers are compared with those for no homes, on generated graphs and on the power law of a million edges. test/large_homes.sh also checks this page's counts of that graph's masters before and after improving, and of those that are at home.
 - **Hubs on many shards.** If the emptiest shard already has an edge's hubs, their other shards aren't searched.
 - **Other types of node:** tuples, variants, lists, arrays, optionals, Frozen values, u8, Char and Bool.
 - **That your program can be released.** The examples on this page are each released in a new project with nothing cached, and so are programs that improve a graph of Ints, of ranged Ints and of a variant. None may need a long search for a proof. slow/release_nodes.sh, which is run by hand, brings that to 24 types of node.

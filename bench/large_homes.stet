@@ -36,6 +36,19 @@ fn master_range(graph: Partition<Int>) -> Text {
   "{sorted[0].with_commas()} to {sorted[shard_count - 1].with_commas()}"
 }
 
+// A user chooses machines without knowing where the edges will go.
+fn report_homes_chosen_first(edges: [(Int, Int)], plain: Partition<Int>) {
+  var homes = Map<Int, u32>()
+  for shard in plain.shards {
+    for node in shard.nodes { homes[node] = u32(node % shard_count) }
+  }
+
+  (graph, _) = sharded(edges, homes)
+  check_homes(graph, plain, homes)
+  at_home = homes.count((node, home) => graph.master_of(node)?.shard == home)
+  Console.print("only {at_home.with_commas()} of {homes.size.with_commas()} masters are at home")
+}
+
 fn main() {
   edges = streams.power_law(1_000_000, 1)
   (plain, plain_placements) = sharded(edges, Map())
@@ -57,6 +70,7 @@ fn main() {
   check_homes(better, plain_better, homes)
 
   Console.print("has {master_range(plain)} before, and {master_range(plain_better)} after")
+  report_homes_chosen_first(edges, plain)
   at_home = homes.count((node, home) => better.master_of(node)?.shard == home)
   Console.print("{at_home.with_commas()} of {homes.size.with_commas()} masters are still at home")
 }
