@@ -134,6 +134,9 @@ These were streamed with 5% slack and no `max_lead`, and then improved once. tes
 | 50,000 members in groups of 100, and 50 hubs | 16 | 159,272 | 11,221 |
 | 250,000 followers of 4 hubs, shuffled | 8 | 218,357 | 33 |
 | Power law, in random order | 32 | 187,474 | 105,225 |
+| A binary tree of a million edges, level by level | 16 | 32,814 | 16,739 |
+
+**Improving can miss a large gain, on a sparse graph or a dense one.** That tree stays at 16,739 mirrors if it's improved again, though cutting its edges in depth-first order into 16 equal runs gives 129. And 1,000 nodes that are each joined to the same 4,000, on 4,000 shards, were measured not to improve at all.
 
 ## Giving a node a home
 If you already keep a node's record on a certain machine, name that shard as its home, at any time before `finish`. Its master then goes there, and the exchange lists follow.
@@ -248,7 +251,7 @@ The rules for placing edges and masters are proved one choice at a time. No proo
 - **How few copies a whole graph needs.** A power law in random order needs less than a third of the mirrors that random placement does, on 8 or 32 shards. There are also bounds for a sorted power law, a star, a path and the followers of four hubs.
 - **How even the masters end up.** A ring that's on every shard has its masters shared equally, and a power law in random order has them within 5% of that. Other streams can be far less even: on the sorted one above, with no `max_lead`, shards were measured to have from 1,073 to 3,705 masters.
 - **Large streams.** The five in the table under Keeping shards even, and a path of 2 million edges on 400,000 shards, are checked against the rules under a generous time limit. The times were measured by hand, and no test checks them or the use of memory.
-- **What improving gains.** The four graphs in its table are checked against the rules and a limit on their mirrors, with 5% slack and with none. So are a shuffled path on 400,000 shards and the followers of 4 hubs on 50,000, with none, under a generous time limit. It can miss a large gain on a dense graph in small shards: 1,000 nodes that are each joined to the same 4,000, on 4,000 shards, were measured not to improve at all.
+- **What improving gains.** The five graphs in its table are checked against the rules and a limit on their mirrors, with 5% slack and with none. So are a shuffled path on 400,000 shards and the followers of 4 hubs on 50,000, with none, under a generous time limit.
 - **That improving doesn't stall.** test/large_late.sh improves over 2,000 streams that are in order but for a few late edges, on up to 40,000 shards. Each has a limit on CPU time that's in proportion to its edges.
 - **That improving is repeatable,** and gives the same record for nodes with other names or types.
 - **That homes move no edge in improving.** The record and the local numbers are compared with those for no homes, on generated graphs and on the power law of a million edges. test/large_homes.sh also checks this page's counts of that graph's masters before and after improving, and of those that are at home.
