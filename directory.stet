@@ -35,6 +35,7 @@ pub fn Directory.expecting(shard_count: ShardCount, arrivals: [Node]) -> Directo
 
   var footprints = Map<Node, Footprint>()
   for at, node in arrivals {
+    // The nodes so far are in order, and have no copies.
     invariant footprints.keys() == arrivals[..at]
     invariant every _, footprint in footprints { footprint.replicas.is_empty() }
 

@@ -121,6 +121,7 @@ fn Partition.rearranged(self, record: Moves) -> Partition<Node> {
 
   // Going by new shard adds each of a hub's copies at the end of its sorted list.
   for index, places in record.old_places {
+    // The nodes keep their order, the earlier shards are done, and the later ones are empty.
     invariant edges.size == index and directory.nodes.size == @shards.size
     invariant directory.footprints.keys() == @arrivals()
     invariant every later in index..@shards.size { directory.nodes[later].is_empty() }
@@ -155,12 +156,15 @@ fn Partition.renumbered_edges(
 
   var edges = List<Edge>()
   for at, place in places {
+    // The claims hold of the edges so far. Each user's release proves this for its own type of
+    // node, so it isn't left to a search.
     invariant directory.footprints.keys() == @arrivals()
     invariant directory.nodes.size == (old directory).nodes.size
     invariant every other, nodes in directory.nodes {
       other == index or nodes == (old directory).nodes[other]
     }
 
+    // This shard has just those edges' nodes.
     invariant is_compact(directory.nodes[index].size, edges)
     invariant @are_edges_at(places[..at], directory.nodes[index], edges)
 

@@ -84,12 +84,11 @@ fn choose_numbers(overlaps: Overlaps, shard_count: Size) -> Numbering {
   var candidates = overlaps.entry_list()
   candidates.sort_by_int(entry => -entry.value)
   for candidate in candidates {
-    invariant chosen.numbers.size == shard_count
-
     (shard, wanted) = candidate.key
     if chosen.should_take(overlaps, shard, wanted) { chosen.swap(shard, chosen.holders[wanted]) }
   }
 
+  // That pass's later swaps may have made others worth making.
   var unsettled = Set<u32>()
   for at, candidate in candidates {
     invariant every done in candidates[..at] {
@@ -98,10 +97,6 @@ fn choose_numbers(overlaps: Overlaps, shard_count: Size) -> Numbering {
 
     (shard, wanted) = candidate.key
     if chosen.should_take(overlaps, shard, wanted) { unsettled.add(shard) }
-  }
-
-  prove every key, _ in overlaps {
-    any candidate in candidates { candidate.key == key }
   }
 
   prove chosen.is_settled_but_for(overlaps, unsettled.keys())
@@ -167,9 +162,7 @@ fn OverlapIndex.of(entries: [MapEntry<(u32, u32), Size>], shard_count: Size) -> 
 
   empty = List.filled(shard_count, List<u32>())
   var index = OverlapIndex { numbers_for: empty, shards_for: empty }
-  for at, entry in entries {
-    invariant every done in entries[..at] { index.has(done.key.0, done.key.1) }
-
+  for entry in entries {
     (shard, number) = entry.key
     index.numbers_for[shard].push(number)
     index.shards_for[number].push(shard)
