@@ -1,13 +1,16 @@
-import ./edgeshard { Sharder }
+import ./tests/helpers/graphs { sharded }
 
 // The first shard gets four edges, and has the masters of a, b and c.
 fn sample() -> Adjacency {
-  var sharder = Sharder<Text>.new(2, 4)
-  for (source, target) in [("a", "b"), ("b", "a"), ("a", "a"), ("b", "c"), ("b", "d"), ("e", "e")] {
-    sharder.add(source, target)
-  }
-
-  shards = sharder.finish().shards
+  edges: List<(Text, Text)> = [
+    ("a", "b"),
+    ("b", "a"),
+    ("a", "a"),
+    ("b", "c"),
+    ("b", "d"),
+    ("e", "e"),
+  ]
+  shards = sharded(2, 4, edges).shards
   Adjacency.of(shards, shards.map(shard => shard.masters))
 }
 

@@ -1,3 +1,5 @@
+import ./tests/helpers/graphs { sharded }
+
 test "each shard numbers its nodes from 0, in the order that they arrive" {
   var sharder = Sharder<Text>.new(2, 10)
   expect sharder.add("a", "b") == Placement { shard: 0, edge: Edge { source: 0, target: 1 } }
@@ -32,14 +34,8 @@ test "a refusal says how many shards there are, and their capacity" {
 
 expect "{Full { shard_count: 2, capacity: 5 }}" == "all 2 shards are at their capacity of 5 edges"
 
-fn sharded(shard_count: ShardCount, capacity: Size, edges: [(Text, Text)]) -> Partition<Text> {
-  var sharder = Sharder<Text>.new(shard_count, capacity)
-  for (source, target) in edges { sharder.add(source, target) }
-  sharder.finish()
-}
-
 test "a copied node's master goes to the shard with the fewest, counting nodes that come later" {
-  graph = sharded(2, 2, [("hub", "a"), ("hub", "b"), ("hub", "c")])
+  graph = sharded<Text>(2, 2, [("hub", "a"), ("hub", "b"), ("hub", "c")])
   expect graph.shards.map(shard => shard.nodes) == [["hub", "a", "b"], ["hub", "c"]]
   expect graph.replicas_of("hub")
     == [Replica { shard: 0, local: 0 }, Replica { shard: 1, local: 0 }]
@@ -49,20 +45,20 @@ test "a copied node's master goes to the shard with the fewest, counting nodes t
 }
 
 test "nodes that are on the same shards take turns" {
-  graph = sharded(2, 1, [("a", "b"), ("b", "a")])
+  graph = sharded<Text>(2, 1, [("a", "b"), ("b", "a")])
   expect graph.master_of("a") == Replica { shard: 0, local: 0 }
   expect graph.master_of("b") == Replica { shard: 1, local: 0 }
 }
 
 test "an empty stream gives empty shards" {
-  graph = sharded(3, 0, [])
+  graph = sharded<Text>(3, 0, [])
   expect graph.shards.size == 3 and graph.node_count() == 0
   expect graph.shards.all(shard => shard.nodes.is_empty() and shard.edges.is_empty())
   expect graph.master_of("a") is none and graph.replicas_of("a").is_empty()
 }
 
 test "the two ends of an exchange list the same nodes, each by its own numbers" {
-  graph = sharded(2, 3, [("a", "b"), ("b", "c"), ("c", "d"), ("c", "a")])
+  graph = sharded<Text>(2, 3, [("a", "b"), ("b", "c"), ("c", "d"), ("c", "a")])
   [first, second] = graph.shards else panic("there are two shards")
   expect first.nodes == ["a", "b", "c", "d"] and second.nodes == ["c", "a"]
 
@@ -82,11 +78,11 @@ test "a capacity is an even share of the edges, plus the slack, rounded up" {
 
 test "a path fills one shard after another, so only the capacity keeps them even" {
   path = List.filled_by(100, step => ("{step}", "{step + 1}"))
-  tight = sharded(4, capacity_for(100, 4), path)
+  tight = sharded<Text>(4, capacity_for(100, 4), path)
   expect tight.shards.map(shard => shard.edges.size) == [25, 25, 25, 25]
   expect tight.mirror_count() == 3
 
-  loose = sharded(4, capacity_for(100, 4, slack_percent: 20), path)
+  loose = sharded<Text>(4, capacity_for(100, 4, slack_percent: 20), path)
   expect loose.shards.map(shard => shard.edges.size) == [30, 30, 30, 10]
 }
 

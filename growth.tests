@@ -1,13 +1,11 @@
-import ./edgeshard { Sharder }
+import ./tests/helpers/graphs { sharded }
 
 type Name = Int where 0 <= it < 12
 type Few = Int where 1 <= it <= 5
 
 // On one shard, the edges keep their positions as their numbers.
 fn graph_of(edges: [(Int, Int)]) -> Adjacency {
-  var sharder = Sharder<Int>.new(1, edges.size)
-  for (source, target) in edges { sharder.add(source, target) }
-  shards = sharder.finish().shards
+  shards = sharded(1, edges.size, edges).shards
   Adjacency.of(shards, shards.map(shard => shard.masters))
 }
 

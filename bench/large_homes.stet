@@ -2,7 +2,7 @@
 // counts of masters, in the README's words.
 import edgeshard { Partition, Placement, Sharder, capacity_for }
 import ./checks { check, check_partition }
-import ./streams
+import ../tests/helpers/streams
 
 const shard_count = 32
 

@@ -2,7 +2,7 @@
 import edgeshard { Partition }
 import tasks
 import ./checks { check, checked_improvement, sharded }
-import ./streams { with_late }
+import ../tests/helpers/streams { with_late }
 
 // The limit is about ten times what these streams need. It's on CPU time, so that other work on the
 // machine doesn't count.

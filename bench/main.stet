@@ -2,7 +2,7 @@
 // random. Then it times improving that. Its arguments are the numbers of edges and shards, and the
 // slack as a percentage.
 import edgeshard { ShardCount, Sharder }
-import ./streams
+import ../tests/helpers/streams
 
 fn run(edge_count: Size, shard_count: ShardCount, slack_percent: Size) {
   edges = streams.power_law(edge_count, 1)

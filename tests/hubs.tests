@@ -1,6 +1,7 @@
 // The rules would hold for a poor partition too, so these check that hubs get a good one.
 import edgeshard { Lead, Partition, Sharder, capacity_for }
-import ../bench/streams
+import ./helpers/graphs { no_lead, sharded_to_fit }
+import ./helpers/streams
 
 test "a star is split evenly by copying nothing but its hub" {
   var sharder = Sharder<Int>.new(100, capacity_for(20_000, 100))
@@ -13,10 +14,7 @@ test "a star is split evenly by copying nothing but its hub" {
 
 // 2,000 followers each follow all of 4 hubs, in a random order, on 8 shards.
 fn shard_followers(max_lead: Lead) -> Partition<Int> {
-  edges = streams.followers(2000, each(0, 1, 2))
-  var sharder = Sharder<Int>.new(8, capacity_for(edges.size, 8, slack_percent: 5), max_lead)
-  for (hub, follower) in edges { sharder.add(hub, follower) }
-  sharder.finish()
+  sharded_to_fit(8, streams.followers(2000, each(0, 1, 2)), slack_percent: 5, max_lead: max_lead)
 }
 
 test "a small lead spreads the hubs out early, so that hardly any follower is copied" {
@@ -24,7 +22,7 @@ test "a small lead spreads the hubs out early, so that hardly any follower is co
 }
 
 test "with no limit on the lead, followers are stranded on the shards that fill first" {
-  expect shard_followers(max_lead: Int.max_value()).mirror_count() > 1000
+  expect shard_followers(no_lead).mirror_count() > 1000
 }
 
 test "a lead keeps shards even when the capacity is far too large" {

@@ -1,26 +1,13 @@
 // Checks improved partitions against the rules, using only what a caller can see.
-import edgeshard { Lead, Moves, Partition, Place, Sharder, capacity_for }
+import edgeshard { Moves, Partition, Place }
 import random
-import ../bench/streams
+import ./helpers/graphs { edges_by_shard, no_lead, sharded, sharded_to_fit }
+import ./helpers/streams
 import ./masters { check_masters }
 import ./rules { check_partition }
 
 type Name = Int where 0 <= it < 12
 type Few = Int where 1 <= it <= 5
-
-const no_lead: Lead = Int.max_value()
-
-fn sharded(shard_count: Int, capacity: Int, max_lead: Lead, edges: [(Int, Int)]) -> Partition<Int> {
-  var sharder = Sharder<Int>.new(shard_count, capacity, max_lead)
-  for (source, target) in edges { sharder.add(source, target) }
-  sharder.finish()
-}
-
-fn named_edges(graph: Partition<Int>) -> List<List<(Int, Int)>> {
-  graph.shards.map(shard => {
-    shard.edges.map(edge => (shard.nodes[edge.source], shard.nodes[edge.target]))
-  })
-}
 
 // Improves a partition of a stream, checks every rule, and returns the result.
 pub fn checked_improvement(
@@ -35,10 +22,10 @@ pub fn checked_improvement(
 
   loads = graph.shards.map(shard => shard.edges.size).sorted()
   expect better.shards.all(shard => shard.edges.size >= loads[0])
-  check_partition(better, loads[loads.size - 1], checked_deal(named_edges(graph), moves))
+  check_partition(better, loads[loads.size - 1], checked_deal(edges_by_shard(graph), moves))
   check_masters(better, stream, homes)
   check_no_swap_helps(moves)
-  expect moves.carry(named_edges(graph)) == named_edges(better)
+  expect moves.carry(edges_by_shard(graph)) == edges_by_shard(better)
   better
 }
 
@@ -78,7 +65,7 @@ test "small graphs keep the rules, twice over" (
 ) {
   stream = edges.map(((source, target)) => (Int(source), Int(target)))
   capacity = stream.size.ceil_div(count) + each(0, spare)
-  graph = sharded(count, capacity, each(1, no_lead), stream)
+  graph = sharded(count, capacity, stream, max_lead: each(1, no_lead))
   _ = checked_improvement(checked_improvement(graph, stream), stream)
 }
 
@@ -86,7 +73,7 @@ test "a graph with hubs improves when it fills every shard" {
   var rng = random.new(7)
   stream = List.filled_by(1400, _ => (rng.below(1 + rng.below(20)), rng.below(400)))
   count = each(2, 7, 70)
-  graph = sharded(count, 1400 / count, no_lead, stream)
+  graph = sharded(count, 1400 / count, stream)
 
   better = checked_improvement(graph, stream)
   expect better.mirror_count() < graph.mirror_count()
@@ -97,7 +84,7 @@ test "a shuffled grid loses most of its mirrors, whatever the slack" {
   var rng = random.new(3)
   var stream = streams.grid(20, 20)
   rng.shuffle(edit stream)
-  graph = sharded(4, capacity_for(stream.size, 4, each(0, 5, 400)), no_lead, stream)
+  graph = sharded_to_fit(4, stream, slack_percent: each(0, 5, 400))
   expect graph.mirror_count() > 200
   expect checked_improvement(graph, stream).mirror_count() <= 60
 }
@@ -110,12 +97,12 @@ test "separate rings that fit the shards exactly need no mirrors" {
   }
 
   rng.shuffle(edit stream)
-  expect checked_improvement(sharded(4, 20, no_lead, stream), stream).mirror_count() == 0
+  expect checked_improvement(sharded(4, 20, stream), stream).mirror_count() == 0
 }
 
 test "the repeats of an edge share a shard, so a shard needs few nodes" {
   var rng = random.new(5)
   stream = List.filled_by(20_000, _ => (rng.below(10), rng.below(10)))
-  (better, _) = sharded(500, 40, no_lead, stream).improve()
+  (better, _) = sharded(500, 40, stream).improve()
   expect better.mirror_count() < 1100
 }

@@ -1,5 +1,6 @@
 // Small partitions whose improvements are known exactly.
 import edgeshard { Lead, Partition, Place, Replica, Sharder }
+import ./helpers/graphs { named_edges }
 
 // Takes edges such as "a-b c-d".
 fn sharded(
@@ -19,7 +20,7 @@ fn sharded(
 
 fn edges_of(graph: Partition<Text>) -> List<Text> {
   graph.shards.map(shard => {
-    shard.edges.map(edge => "{shard.nodes[edge.source]}-{shard.nodes[edge.target]}").join(" ")
+    named_edges(shard).map(((source, target)) => "{source}-{target}").join(" ")
   })
 }
 

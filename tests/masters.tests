@@ -1,20 +1,14 @@
 // The rules allow any copy to be the master, so these check that the masters are spread evenly.
-import edgeshard { Partition, Sharder, capacity_for }
+import edgeshard { Partition }
 import random
+import ./helpers/graphs { sharded_to_fit }
 
 type Name = Int where 0 <= it < 12
 type Few = Int where 1 <= it <= 7
 
 // `homes` has each node that's given a home, and the shard, in the order that they're named.
-fn sharded(shard_count: Int, edges: [(Int, Int)], homes: [(Int, Int)]) -> Partition<Int> {
-  var sharder = Sharder<Int>.new(shard_count, capacity_for(edges.size, shard_count))
-  for (node, shard) in homes { sharder.set_home(node, shard) }
-  for (source, target) in edges { sharder.add(source, target) }
-  sharder.finish()
-}
-
 fn check_against_model(shard_count: Int, edges: [(Int, Int)], homes: [(Int, Int)]) {
-  check_masters(sharded(shard_count, edges, homes), edges, homes)
+  check_masters(sharded_to_fit(shard_count, edges, homes: homes), edges, homes)
 }
 
 // Nodes that have no choice go first, and then the rest in the order that they arrived. Each takes
@@ -77,7 +71,7 @@ test "shards that have the same nodes get equal shares of the masters" {
   ring_size = 3 * shard_count
   laps = List.filled_by(shard_count * ring_size, at => (at % ring_size, (at + 1) % ring_size))
 
-  for shard in sharded(shard_count, laps, []).shards {
+  for shard in sharded_to_fit(shard_count, laps).shards {
     expect shard.nodes.size == ring_size
     expect shard.masters.count(master => master.shard == shard.index) == 3
   }

@@ -1,20 +1,14 @@
 // The rules would hold for a poor partition too, so these bound what a power-law graph costs. The
 // bounds are a few points above what was measured.
-import edgeshard { Lead, Partition, Sharder, capacity_for }
-import ../bench/streams { mirrors_at_random, power_law }
+import edgeshard { Lead }
+import ./helpers/graphs { no_lead, sharded_to_fit }
+import ./helpers/streams { mirrors_at_random, power_law }
 
 const edge_count = 20_000
-const no_lead: Lead = Int.max_value()
-
-fn sharded(edges: [(Int, Int)], shard_count: Int, max_lead: Lead) -> Partition<Int> {
-  capacity = capacity_for(edges.size, shard_count, slack_percent: 5)
-  var sharder = Sharder<Int>.new(shard_count, capacity, max_lead)
-  for (source, target) in edges { sharder.add(source, target) }
-  sharder.finish()
-}
 
 fn percent_of_random(edges: [(Int, Int)], shard_count: Int, max_lead: Lead) -> Int {
-  100 * sharded(edges, shard_count, max_lead).mirror_count() / mirrors_at_random(edges, shard_count)
+  graph = sharded_to_fit(shard_count, edges, slack_percent: 5, max_lead: max_lead)
+  100 * graph.mirror_count() / mirrors_at_random(edges, shard_count)
 }
 
 test "a power law needs less than a third of the mirrors that random placement does" {
@@ -30,7 +24,7 @@ test "a power law that's sorted by source needs more, unless there's a max_lead"
 
 test "a power law's hub is on every shard, and its quiet nodes are seldom copied" {
   edges = power_law(edge_count, each(1, 2, 3))
-  graph = sharded(edges, 32, no_lead)
+  graph = sharded_to_fit(32, edges, slack_percent: 5)
   expect graph.replicas_of(0).size == 32
 
   var degrees = Map<Int, Int>()
@@ -46,7 +40,7 @@ test "a power law's hub is on every shard, and its quiet nodes are seldom copied
 
 test "a power law's masters are within 5% of an equal share on every shard" {
   shard_count = each(8, 32)
-  graph = sharded(power_law(edge_count, each(1, 2, 3)), shard_count, no_lead)
+  graph = sharded_to_fit(shard_count, power_law(edge_count, each(1, 2, 3)), slack_percent: 5)
   for shard in graph.shards {
     masters = shard.masters.count(master => master.shard == shard.index)
     expect 95 * graph.node_count() <= 100 * masters * shard_count <= 105 * graph.node_count()

@@ -1,19 +1,14 @@
 // Checks finished partitions against the rules, using only what a caller can see.
-import edgeshard { Partition, Phase, Replica, Sharder }
+import edgeshard { Partition, Phase, Replica }
 import random
+import ./helpers/graphs { edges_as_placed, named_edges, sharded, streamed }
 
 type Name = Int where 0 <= it < 12
 type Few = Int where 1 <= it <= 5
 
 fn check_rules<Node: Key + Copy + Owned>(shard_count: Int, capacity: Int, edges: [(Node, Node)]) {
-  var sharder = Sharder<Node>.new(shard_count, capacity)
-  var placed = List.filled(shard_count, List<(Node, Node)>())
-  for (source, target) in edges {
-    placed[sharder.add(source, target).shard].push((source, target))
-  }
-
-  graph = sharder.finish()
-  check_partition(graph, capacity, placed)
+  (graph, placements) = streamed<Node>(shard_count, capacity, edges)
+  check_partition(graph, capacity, edges_as_placed<Node>(shard_count, edges, placements))
 }
 
 // `placed` has the edges that each shard should have, in order.
@@ -26,8 +21,7 @@ pub fn check_partition<Node: Key + Copy + Owned>(
   expect graph.shards.size == placed.size
   for index, shard in graph.shards {
     expect shard.index == index and shard.edges.size <= capacity
-    expect shard.edges.map(edge => (shard.nodes[edge.source], shard.nodes[edge.target]))
-      == placed[index]
+    expect named_edges(shard) == placed[index]
     expect shard.nodes == endpoints(placed[index])
   }
 
@@ -151,16 +145,6 @@ fn check_names<Node: Key + Copy + Owned>(names: [Node], picks: [(Name, Name)]) {
     expect (graph.master_of(name) is not none) == is_used
     expect graph.replicas_of(name).is_empty() == not is_used
   }
-}
-
-fn sharded<Node: Key + Copy + Owned>(
-  shard_count: Int,
-  capacity: Int,
-  edges: [(Node, Node)],
-) -> Partition<Node> {
-  var sharder = Sharder<Node>.new(shard_count, capacity)
-  for (source, target) in edges { sharder.add(source, target) }
-  sharder.finish()
 }
 
 data Account { bank: Text, number: Int }
