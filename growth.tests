@@ -1,7 +1,5 @@
+import ./tests/helpers/drawn { Few, Name, as_edges }
 import ./tests/helpers/graphs { sharded }
-
-type Name = Int where 0 <= it < 12
-type Few = Int where 1 <= it <= 5
 
 // On one shard, the edges keep their positions as their numbers.
 fn graph_of(edges: [(Int, Int)]) -> Adjacency {
@@ -29,7 +27,7 @@ test "every edge gets a shard, within the bounds" (
     most: edges.size.ceil_div(count) + spare,
   }
 
-  graph = graph_of(edges.map(((source, target)) => (Int(source), Int(target))))
+  graph = graph_of(as_edges(edges))
   targets = grow_shards(graph, count, bounds)
   expect targets.size == edges.size and targets.all(target => target < count)
   for shard in 0..count {

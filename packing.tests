@@ -1,4 +1,4 @@
-type Few = Int where 1 <= it <= 9
+type UpToNine = Int where 1 <= it <= 9
 type Margin = Int where 0 <= it <= 4
 
 test "the largest components that fit are packed together" {
@@ -17,8 +17,8 @@ test "a component that has to be cut goes first, on as few shards as it can" {
 }
 
 test "a plan has every component once, and keeps the bounds" (
-  sizes: List<Few>,
-  count: Few,
+  sizes: List<UpToNine>,
+  count: UpToNine,
   below: Margin,
   above: Margin,
 ) {

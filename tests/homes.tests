@@ -1,12 +1,10 @@
 // Checks that homes change nothing but the masters, in the stream and in improving.
 import edgeshard { Partition, Sharder, capacity_for }
 import random
+import ./helpers/drawn { Few, Name, as_edges, as_homes }
 import ./improving { checked_improvement }
 import ./masters { check_masters }
 import ./rules { check_partition }
-
-type Name = Int where 0 <= it < 12
-type Few = Int where 1 <= it <= 5
 
 // Shards a stream with these homes and with none, and improves both twice. One home is named before
 // each edge, and any that are left after the last.
@@ -47,11 +45,7 @@ test "homes move no edge of a small graph" (
   edges: List<(Name, Name)>,
   homes: List<(Name, Name)>,
 ) {
-  check_homes(
-    count,
-    edges.map(((source, target)) => (Int(source), Int(target))),
-    homes.map(((node, shard)) => (Int(node), shard % count)),
-  )
+  check_homes(count, as_edges(edges), as_homes(homes, count))
 }
 
 test "homes move no edge of a graph with hubs" {

@@ -1,13 +1,11 @@
 // Checks improved partitions against the rules, using only what a caller can see.
 import edgeshard { Moves, Partition, Place }
 import random
+import ./helpers/drawn { Few, Name, as_edges }
 import ./helpers/graphs { edges_by_shard, no_lead, sharded, sharded_to_fit }
 import ./helpers/streams
 import ./masters { check_masters }
 import ./rules { check_partition }
-
-type Name = Int where 0 <= it < 12
-type Few = Int where 1 <= it <= 5
 
 // Improves a partition of a stream, checks every rule, and returns the result.
 pub fn checked_improvement(
@@ -63,7 +61,7 @@ test "small graphs keep the rules, twice over" (
   spare: Name,
   edges: List<(Name, Name)>,
 ) {
-  stream = edges.map(((source, target)) => (Int(source), Int(target)))
+  stream = as_edges(edges)
   capacity = stream.size.ceil_div(count) + each(0, spare)
   graph = sharded(count, capacity, stream, max_lead: each(1, no_lead))
   _ = checked_improvement(checked_improvement(graph, stream), stream)

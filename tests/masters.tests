@@ -1,10 +1,10 @@
 // The rules allow any copy to be the master, so these check that the masters are spread evenly.
 import edgeshard { Partition }
 import random
+import ./helpers/drawn { Name, as_edges, as_homes }
 import ./helpers/graphs { sharded_to_fit }
 
-type Name = Int where 0 <= it < 12
-type Few = Int where 1 <= it <= 7
+type UpToSeven = Int where 1 <= it <= 7
 
 // `homes` has each node that's given a home, and the shard, in the order that they're named.
 fn check_against_model(shard_count: Int, edges: [(Int, Int)], homes: [(Int, Int)]) {
@@ -41,20 +41,16 @@ fn holders(graph: Partition<Int>, node: Int) -> List<u32> {
   graph.shards.filter(shard => shard.nodes.has(node)).map(shard => shard.index)
 }
 
-test "the masters of small graphs match the model" (count: Few, edges: List<(Name, Name)>) {
-  check_against_model(count, edges.map(((source, target)) => (Int(source), Int(target))), [])
+test "the masters of small graphs match the model" (count: UpToSeven, edges: List<(Name, Name)>) {
+  check_against_model(count, as_edges(edges), [])
 }
 
 test "the masters of small graphs with homes match the model" (
-  count: Few,
+  count: UpToSeven,
   edges: List<(Name, Name)>,
   homes: List<(Name, Name)>,
 ) {
-  check_against_model(
-    count,
-    edges.map(((source, target)) => (Int(source), Int(target))),
-    homes.map(((node, shard)) => (Int(node), shard % count)),
-  )
+  check_against_model(count, as_edges(edges), as_homes(homes, count))
 }
 
 test "the masters of a graph with hubs match the model" {

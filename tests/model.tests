@@ -1,9 +1,8 @@
 // Compares each placement with a slow model that keeps nothing but the edges.
 import edgeshard { Full, Sharder }
 import random
+import ./helpers/drawn { Few, Name, as_edges }
 
-type Name = Int where 0 <= it < 12
-type Few = Int where 1 <= it <= 5
 type Capacity = Int where 0 <= it <= 8
 
 type Model { capacity: Int, max_lead: Int, shards: List<List<(Int, Int)>> }
@@ -55,12 +54,7 @@ fn check_against_model(shard_count: Int, capacity: Int, max_lead: Int, edges: [(
 }
 
 test "short streams match the model" (count: Few, capacity: Capacity, edges: List<(Name, Name)>) {
-  check_against_model(
-    count,
-    capacity,
-    each(1, 3, 99),
-    edges.map(((source, target)) => (Int(source), Int(target))),
-  )
+  check_against_model(count, capacity, each(1, 3, 99), as_edges(edges))
 }
 
 test "a long stream with hubs matches the model until every shard is full" {

@@ -1,10 +1,8 @@
 // Checks finished partitions against the rules, using only what a caller can see.
 import edgeshard { Partition, Phase, Replica }
 import random
+import ./helpers/drawn { Few, Name, as_edges }
 import ./helpers/graphs { edges_as_placed, named_edges, sharded, streamed }
-
-type Name = Int where 0 <= it < 12
-type Few = Int where 1 <= it <= 5
 
 fn check_rules<Node: Key + Copy + Owned>(shard_count: Int, capacity: Int, edges: [(Node, Node)]) {
   (graph, placements) = streamed<Node>(shard_count, capacity, edges)
@@ -106,8 +104,7 @@ fn exchange<Node: Key + Copy + Owned>(
 }
 
 test "small graphs keep the rules" (count: Few, spare: Name, edges: List<(Name, Name)>) {
-  pairs = edges.map(((source, target)) => (Int(source), Int(target)))
-  check_rules(count, edges.size.ceil_div(count) + spare, pairs)
+  check_rules(count, edges.size.ceil_div(count) + spare, as_edges(edges))
 }
 
 test "a graph with hubs keeps the rules when it fills every shard" {
