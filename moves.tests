@@ -1,6 +1,6 @@
-type Target = u32 where it < 3
+import ./tests/helpers/notation { place }
 
-fn place(shard: u32, position: Size) -> Place { Place { shard, position } }
+type Target = u32 where it < 3
 
 test "a new shard lists its edges by old shard, and then by old position" {
   moves = from_targets([[1, 0, 1], [], [1, 2]])

@@ -1,36 +1,14 @@
 // Small partitions with homes, whose masters are known exactly.
-import edgeshard { Partition, Replica, Sharder }
+import edgeshard { Replica, Sharder }
 import sim
 import tasks
-
-// Takes edges and homes, such as "a-b b@1 c-d", for two shards.
-fn sharded(capacity: Size, steps: Str) -> Partition<Text> {
-  var sharder = Sharder<Text>.new(2, capacity)
-  for step in steps.words() {
-    if step.cut('@') is (node, some(shard)) {
-      sharder.set_home(Text(node), shard.to_int() else panic("a home is a number"))
-    } else {
-      (source, target) = step.cut('-')
-      sharder.add(Text(source), Text(target else panic("an edge has two ends")))
-    }
-  }
-
-  sharder.finish()
-}
-
-fn nodes_of(graph: Partition<Text>) -> List<Text> {
-  graph.shards.map(shard => shard.nodes.join(" "))
-}
-
-// The shard of each of these nodes' masters.
-fn masters_of(graph: Partition<Text>, nodes: Str) -> List<u32?> {
-  nodes.words().map(node => graph.master_of(Text(node))?.shard)
-}
+import ./helpers/notation { from_steps, masters_of, nodes_of }
 
 test "a master is at home, whenever that was named" {
-  expect masters_of(sharded(2, "h-a h-b h-c c-d"), "h") == [0]
+  expect masters_of(from_steps(2, 2, "h-a h-b h-c c-d"), "h") == [0]
 
-  graph = sharded(2, each("h@1 h-a h-b h-c c-d", "h-a h-b h@1 h-c c-d", "h-a h-b h-c c-d h@1"))
+  graph =
+    from_steps(2, 2, each("h@1 h-a h-b h-c c-d", "h-a h-b h@1 h-c c-d", "h-a h-b h-c c-d h@1"))
   expect nodes_of(graph) == ["h a b", "h c d"]
   expect graph.master_of("h") == Replica { shard: 1, local: 0 }
   expect graph.shards[0].sends(:gather) == Map.of_pairs([(1, [0])])
@@ -38,36 +16,38 @@ test "a master is at home, whenever that was named" {
 }
 
 test "the last home counts" {
-  expect sharded(2, "h@1 h@0 h-a h-b h-c c-d").shards == sharded(2, "h-a h-b h-c c-d").shards
+  expect from_steps(2, 2, "h@1 h@0 h-a h-b h-c c-d").shards
+    == from_steps(2, 2, "h-a h-b h-c c-d").shards
 }
 
 test "a node that's only at its home is counted once" {
-  expect sharded(2, "a@0 h-a h-b h-c c-d").shards == sharded(2, "h-a h-b h-c c-d").shards
+  expect from_steps(2, 2, "a@0 h-a h-b h-c c-d").shards
+    == from_steps(2, 2, "h-a h-b h-c c-d").shards
 }
 
 test "a master at home is counted before those of nodes that arrived earlier" {
-  expect masters_of(sharded(1, "a-b a-b"), "a b") == [0, 1]
-  expect masters_of(sharded(1, "a-b a-b b@0"), "a b") == [1, 0]
+  expect masters_of(from_steps(2, 1, "a-b a-b"), "a b") == [0, 1]
+  expect masters_of(from_steps(2, 1, "a-b a-b b@0"), "a b") == [1, 0]
 }
 
 test "homes can put every master on one shard" {
-  graph = sharded(1, "a-b a-b a@1 b@1")
+  graph = from_steps(2, 1, "a-b a-b a@1 b@1")
   expect masters_of(graph, "a b") == [1, 1]
   expect graph.shards[0].sends(:gather) == Map.of_pairs([(1, [0, 1])])
   expect graph.shards[1].sends(:gather).is_empty()
 }
 
 test "a home that has none of its node's edges changes nothing" {
-  graph = sharded(2, "a@1 h-a h-b h-c c-d")
+  graph = from_steps(2, 2, "a@1 h-a h-b h-c c-d")
   expect graph.master_of("a") == Replica { shard: 0, local: 1 }
-  expect graph.shards == sharded(2, "h-a h-b h-c c-d").shards
+  expect graph.shards == from_steps(2, 2, "h-a h-b h-c c-d").shards
 }
 
 test "a home doesn't add a node that's on no edge" {
-  graph = sharded(1, "z@0 a-b a-b")
+  graph = from_steps(2, 1, "z@0 a-b a-b")
   expect graph.node_count() == 2 and graph.mirror_count() == 2
   expect graph.master_of("z") is none and graph.replicas_of("z").is_empty()
-  expect graph.shards == sharded(1, "a-b a-b").shards
+  expect graph.shards == from_steps(2, 1, "a-b a-b").shards
 }
 
 test "naming a shard that doesn't exist panics at once" {
@@ -82,13 +62,13 @@ test "naming a shard that doesn't exist panics at once" {
 const path = "1-2 6-7 4-5 2-3 5-6 3-4"
 
 test "a home carries over to an improved partition" {
-  graph = sharded(3, "{path} 4@1")
+  graph = from_steps(2, 3, "{path} 4@1")
   expect graph.master_of("4") == Replica { shard: 1, local: 4 }
   expect masters_of(graph, "5 3") == [0, 0]
 
   (better, moves) = graph.improve()
   expect nodes_of(better) == ["1 2 3 4", "4 5 6 7"]
-  expect moves == sharded(3, path).improve().1
+  expect moves == from_steps(2, 3, path).improve().1
   expect better.master_of("4") == Replica { shard: 1, local: 0 }
   expect better.shards[0].sends(:gather) == Map.of_pairs([(1, [3])])
 
@@ -97,19 +77,19 @@ test "a home carries over to an improved partition" {
 }
 
 test "a master leaves home if improving takes the node's last edge from there" {
-  graph = sharded(3, "{path} 3@1")
+  graph = from_steps(2, 3, "{path} 3@1")
   expect masters_of(graph, "3") == [1]
 
   (better, _) = graph.improve()
   expect better.master_of("3") == Replica { shard: 0, local: 2 }
-  expect better.shards == sharded(3, path).improve().0.shards
+  expect better.shards == from_steps(2, 3, path).improve().0.shards
 }
 
 test "a home that had none of the node's edges applies once improving brings one" {
   stream = "3-4 5-6 4-5 2-3 6-7 1-2"
-  expect masters_of(sharded(3, stream).improve().0, "4") == [0]
+  expect masters_of(from_steps(2, 3, stream).improve().0, "4") == [0]
 
-  graph = sharded(3, "{stream} 4@1")
+  graph = from_steps(2, 3, "{stream} 4@1")
   expect graph.replicas_of("4") == [Replica { shard: 0, local: 1 }]
   expect masters_of(graph, "4") == [0] and masters_of(graph.improve().0, "4") == [1]
 }

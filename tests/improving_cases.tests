@@ -1,34 +1,6 @@
 // Small partitions whose improvements are known exactly.
-import edgeshard { Lead, Partition, Place, Replica, Sharder }
-import ./helpers/graphs { named_edges }
-
-// Takes edges such as "a-b c-d".
-fn sharded(
-  shard_count: Int,
-  capacity: Size,
-  stream: Str,
-  max_lead: Lead = Int.max_value(),
-) -> Partition<Text> {
-  var sharder = Sharder<Text>.new(shard_count, capacity, max_lead)
-  for edge in stream.words() {
-    (source, target) = edge.cut('-')
-    sharder.add(Text(source), Text(target else panic("an edge has two ends")))
-  }
-
-  sharder.finish()
-}
-
-fn edges_of(graph: Partition<Text>) -> List<Text> {
-  graph.shards.map(shard => {
-    named_edges(shard).map(((source, target)) => "{source}-{target}").join(" ")
-  })
-}
-
-fn nodes_of(graph: Partition<Text>) -> List<Text> {
-  graph.shards.map(shard => shard.nodes.join(" "))
-}
-
-fn place(shard: u32, position: Size) -> Place { Place { shard, position } }
+import edgeshard { Partition, Replica, Sharder }
+import ./helpers/notation { edges_of, from_steps, nodes_of, place }
 
 fn expect_no_change(graph: Partition<Text>) {
   (after, moves) = graph.improve()
@@ -38,7 +10,7 @@ fn expect_no_change(graph: Partition<Text>) {
 }
 
 test "two full shards trade an edge, and need no mirror" {
-  graph = sharded(2, 3, "a-b c-d e-f a-g c-h a-i")
+  graph = from_steps(2, 3, "a-b c-d e-f a-g c-h a-i")
   expect edges_of(graph) == ["a-b e-f a-g", "c-d c-h a-i"] and graph.mirror_count() == 1
 
   (better, moves) = graph.improve()
@@ -54,7 +26,7 @@ test "two full shards trade an edge, and need no mirror" {
 }
 
 test "a shuffled path is cut once, and then can't be improved" {
-  graph = sharded(2, 3, "1-2 6-7 4-5 2-3 5-6 3-4")
+  graph = from_steps(2, 3, "1-2 6-7 4-5 2-3 5-6 3-4")
   expect graph.mirror_count() == 3
 
   (better, _) = graph.improve()
@@ -88,20 +60,20 @@ test "weights follow their edges, through loops and repeats" {
 }
 
 test "a mirror isn't saved by making the shards less even" {
-  roomy = sharded(2, 100, "a-b c-d b-c")
+  roomy = from_steps(2, 100, "a-b c-d b-c")
   expect roomy.shards.map(shard => shard.edges.size) == [2, 1] and roomy.mirror_count() == 1
   expect_no_change(roomy)
 
-  star = sharded(2, 100, "h-a h-b h-c h-d", max_lead: 1)
+  star = from_steps(2, 100, "h-a h-b h-c h-d", max_lead: 1)
   expect star.shards.map(shard => shard.edges.size) == [2, 2] and star.mirror_count() == 1
   expect_no_change(star)
 }
 
 test "nothing changes with no edges, or with more shards than edges" {
-  expect_no_change(sharded(3, each(0, 5), ""))
-  expect_no_change(sharded(5, 1, "a-b b-c"))
+  expect_no_change(from_steps(3, each(0, 5), ""))
+  expect_no_change(from_steps(5, 1, "a-b b-c"))
 }
 
 test "nothing changes on one shard" (edges: List<(u8, u8)>) {
-  expect_no_change(sharded(1, edges.size, edges.map(((a, b)) => "{a % 8}-{b % 8}").join(" ")))
+  expect_no_change(from_steps(1, edges.size, edges.map(((a, b)) => "{a % 8}-{b % 8}").join(" ")))
 }
