@@ -1,6 +1,6 @@
 // The rules allow any copy to be the master, so these check that the masters are spread evenly.
-import edgeshard { Partition }
 import random
+import ./helpers/checks { check_choice_of_masters }
 import ./helpers/drawn { Name, as_edges, as_homes }
 import ./helpers/graphs { sharded_to_fit }
 
@@ -8,37 +8,7 @@ type UpToSeven = Int where 1 <= it <= 7
 
 // `homes` has each node that's given a home, and the shard, in the order that they're named.
 fn check_against_model(shard_count: Int, edges: [(Int, Int)], homes: [(Int, Int)]) {
-  check_masters(sharded_to_fit(shard_count, edges, homes: homes), edges, homes)
-}
-
-// Nodes that have no choice go first, and then the rest in the order that they arrived. Each takes
-// the first of its choices that has the fewest masters.
-pub fn check_masters(graph: Partition<Int>, edges: [(Int, Int)], homes: [(Int, Int)]) {
-  var nodes = List<Int>()
-  for (source, target) in edges {
-    _ = nodes.push_unique(source)
-    _ = nodes.push_unique(target)
-  }
-
-  var chosen = List<u32>()
-  for node in nodes.sorted_by(node => choices(graph, node, homes).size > 1) {
-    emptiest = choices(graph, node, homes)
-        .min_by(shard => (chosen.count(other => other == shard), shard))
-      else panic("each node is on a shard")
-    expect graph.master_of(node)?.shard == emptiest
-    chosen.push(emptiest)
-  }
-}
-
-// Just the node's last home if it has an edge there, and otherwise every shard where it has one.
-fn choices(graph: Partition<Int>, node: Int, homes: [(Int, Int)]) -> List<u32> {
-  shards = holders(graph, node)
-  home = homes.last_where(named => named.0 == node) else return shards
-  if shards.has(u32(home.1)) { [u32(home.1)] } else { shards }
-}
-
-fn holders(graph: Partition<Int>, node: Int) -> List<u32> {
-  graph.shards.filter(shard => shard.nodes.has(node)).map(shard => shard.index)
+  check_choice_of_masters(sharded_to_fit(shard_count, edges, homes: homes), edges, homes)
 }
 
 test "the masters of small graphs match the model" (count: UpToSeven, edges: List<(Name, Name)>) {

@@ -1,6 +1,7 @@
 // Compares each placement with a slow model that keeps nothing but the edges.
 import edgeshard { Full, Sharder }
 import random
+import ./helpers/checks { endpoints }
 import ./helpers/drawn { Few, Name, as_edges }
 
 type Capacity = Int where 0 <= it <= 8
@@ -12,15 +13,7 @@ fn Model.degree(self, node: Int) -> Int {
 }
 
 // The nodes of a shard, in the order that they first appear.
-fn Model.nodes(self, shard: Int) -> List<Int> {
-  var nodes = List<Int>()
-  for (source, target) in @shards[shard] {
-    _ = nodes.push_unique(source)
-    _ = nodes.push_unique(target)
-  }
-
-  nodes
-}
+fn Model.nodes(self, shard: Int) -> List<Int> { endpoints(@shards[shard]) }
 
 fn Model.has_room(self, shard: Int) -> Bool {
   load = @shards[shard].size

@@ -1,106 +1,12 @@
 // Checks finished partitions against the rules, using only what a caller can see.
-import edgeshard { Partition, Phase, Replica }
 import random
+import ./helpers/checks { check_partition }
 import ./helpers/drawn { Few, Name, as_edges }
-import ./helpers/graphs { edges_as_placed, named_edges, sharded, streamed }
+import ./helpers/graphs { edges_as_placed, sharded, streamed }
 
 fn check_rules<Node: Key + Copy + Owned>(shard_count: Int, capacity: Int, edges: [(Node, Node)]) {
   (graph, placements) = streamed<Node>(shard_count, capacity, edges)
   check_partition(graph, capacity, edges_as_placed<Node>(shard_count, edges, placements))
-}
-
-// `placed` has the edges that each shard should have, in order.
-pub fn check_partition<Node: Key + Copy + Owned>(
-  graph: Partition<Node>,
-  capacity: Int,
-  placed: [List<(Node, Node)>],
-) {
-  edges = placed.flat_map(row => row)
-  expect graph.shards.size == placed.size
-  for index, shard in graph.shards {
-    expect shard.index == index and shard.edges.size <= capacity
-    expect named_edges(shard) == placed[index]
-    expect shard.nodes == endpoints(placed[index])
-  }
-
-  expect graph.node_count() == endpoints(edges).size
-  for node in endpoints(edges) { check_master(graph, node) }
-  for phase in Phase.all { check_lists_match(graph, phase) }
-  check_degrees(graph, edges)
-}
-
-// Returns the nodes of some edges, once each, in the order that they first appear.
-fn endpoints<Node: Key + Copy + Owned>(edges: [(Node, Node)]) -> List<Node> {
-  var nodes = List<Node>()
-  for (source, target) in edges {
-    _ = nodes.push_unique(source)
-    _ = nodes.push_unique(target)
-  }
-
-  nodes
-}
-
-fn check_master<Node: Key + Copy + Owned>(graph: Partition<Node>, node: Node) {
-  replicas = graph.shards.filter_map(shard => {
-    Replica { shard: shard.index, local: u32(try shard.nodes.find(node)) }
-  })
-
-  masters = replicas.filter(replica => graph.shards[replica.shard].is_master(replica.local))
-  expect graph.replicas_of(node) == replicas
-  expect masters.size == 1 and graph.master_of(node) == masters[0]
-  expect replicas.all(replica => graph.shards[replica.shard].masters[replica.local] == masters[0])
-}
-
-fn check_lists_match<Node: Key + Copy + Owned>(graph: Partition<Node>, phase: Phase) {
-  var sent = Map<(u32, u32), List<Node>>(), received = Map<(u32, u32), List<Node>>()
-  for shard in graph.shards {
-    for peer, locals in shard.sends(phase) {
-      expect peer != shard.index and not locals.is_empty()
-      sent[(shard.index, peer)] = locals.map(local => shard.nodes[local])
-    }
-
-    for peer, locals in shard.receives(phase) {
-      received[(peer, shard.index)] = locals.map(local => shard.nodes[local])
-    }
-  }
-
-  expect sent == received
-  expect sent.values().sum(nodes => nodes.size) == graph.mirror_count()
-}
-
-// Counts degrees shard by shard. A value that was lost or gathered twice would give a wrong total.
-fn check_degrees<Node: Key + Copy + Owned>(graph: Partition<Node>, edges: [(Node, Node)]) {
-  var degrees = graph.shards.map(shard => List.filled(shard.nodes.size, 0))
-  for shard in graph.shards {
-    for edge in shard.edges {
-      degrees[shard.index][edge.source] += 1
-      degrees[shard.index][edge.target] += 1
-    }
-  }
-
-  exchange(graph, :gather, edit degrees, (own, received) => own + received)
-  exchange(graph, :spread, edit degrees, (_, received) => received)
-  for shard in graph.shards {
-    expect degrees[shard.index] == shard.nodes.map(node => {
-      edges.count(edge => edge.0 == node) + edges.count(edge => edge.1 == node)
-    })
-  }
-}
-
-fn exchange<Node: Key + Copy + Owned>(
-  graph: Partition<Node>,
-  phase: Phase,
-  edit values: [List<Int>],
-  merge: fn(Int, Int) -> Int,
-) {
-  for shard in graph.shards {
-    for peer, locals in shard.sends(phase) {
-      message = locals.map(local => values[shard.index][local])
-      for at, local in graph.shards[peer].receives(phase)[shard.index] {
-        values[peer][local] = merge(values[peer][local], message[at])
-      }
-    }
-  }
 }
 
 test "small graphs keep the rules" (count: Few, spare: Name, edges: List<(Name, Name)>) {
