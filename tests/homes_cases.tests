@@ -2,7 +2,7 @@
 import edgeshard { Replica, Sharder }
 import sim
 import tasks
-import ./helpers/notation { from_steps, masters_of, nodes_of }
+import ./helpers/notation { edges_of, from_steps, masters_of, nodes_of }
 
 test "a master is at home, whenever that was named" {
   expect masters_of(from_steps(2, 2, "h-a h-b h-c c-d"), "h") == [0]
@@ -48,6 +48,19 @@ test "a home doesn't add a node that's on no edge" {
   expect graph.node_count() == 2 and graph.mirror_count() == 2
   expect graph.master_of("z") is none and graph.replicas_of("z").is_empty()
   expect graph.shards == from_steps(2, 1, "a-b a-b").shards
+}
+
+test "a home works with a lead" {
+  star = "h-a h-b h-c h-d"
+  plain = from_steps(3, 100, star, max_lead: 1)
+  expect edges_of(plain) == ["h-a h-d", "h-b", "h-c"] and masters_of(plain, "h") == [1]
+
+  graph = from_steps(3, 100, "{star} h@2", max_lead: 1)
+  expect edges_of(graph) == edges_of(plain) and masters_of(graph, "h") == [2]
+  expect graph.shards[2].receives(:gather) == Map.of_pairs([(0, [0]), (1, [0])])
+
+  (after, moves) = graph.improve()
+  expect after == graph and moves.moved_count == 0
 }
 
 test "naming a shard that doesn't exist panics at once" {

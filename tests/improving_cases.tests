@@ -1,5 +1,7 @@
 // Small partitions whose improvements are known exactly.
 import edgeshard { Partition, Replica, Sharder }
+import sim
+import tasks
 import ./helpers/notation { edges_of, from_steps, nodes_of, place }
 
 fn expect_no_change(graph: Partition<Text>) {
@@ -57,6 +59,16 @@ test "weights follow their edges, through loops and repeats" {
   expect graph.mirror_count() == 2 and better.mirror_count() == 0
   expect edges_of(better) == ["a-a a-f a-f", "d-e b-c c-b"]
   expect moves.carry(weights) == [[1, 4, 6], [3, 2, 5]]
+}
+
+test "carrying refuses lists of the wrong sizes" {
+  (_, moves) = from_steps(2, 3, "1-2 6-7 4-5 2-3 5-6 3-4").improve()
+  expect moves.carry<Int>([[1, 2, 3], [4, 5, 6]]) == [[1, 3, 6], [2, 4, 5]]
+
+  sim.allow_panics(1)
+  wrong: List<List<List<Int>>> = [[[1, 2, 3, 4], [5, 6]], [[1, 2, 3]], [[1, 2, 3], [4, 5, 6], []]]
+  values = wrong[each(0..wrong.size)]
+  expect tasks.isolated(() => moves.carry(values)) fails tasks.StopReport { reason: :panic, .. }
 }
 
 test "a mirror isn't saved by making the shards less even" {
