@@ -3,12 +3,8 @@
 # partitions have to keep the rules, with just the masters that the README counts.
 set -eu
 
-work=$(mktemp -d)
-trap 'rm -rf "$work"' EXIT
-
-stet build bench/large_homes.stet -o "$work/large"
+. test/lib/large.sh
 
 # It takes about two seconds. The limit is only there to catch a stall.
-timeout 120 "$work/large" >"$work/measured"
-
-grep -oF -f "$work/measured" README.md | diff - "$work/measured"
+run_large large_homes 120
+expect_readme_phrases

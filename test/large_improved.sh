@@ -3,12 +3,8 @@
 # the mirrors that the README's table gives.
 set -eu
 
-work=$(mktemp -d)
-trap 'rm -rf "$work"' EXIT
-
-stet build bench/large_improved.stet -o "$work/large"
+. test/lib/large.sh
 
 # It takes about half a minute. The limit is only there to catch a stall.
-timeout 300 "$work/large" >"$work/measured"
-
-sed -n '/^| Graph /,/^$/p' README.md | sed '1,2d; /^$/d' | diff - "$work/measured"
+run_large large_improved 300
+expect_readme_table Graph

@@ -3,8 +3,6 @@
 # time of each.
 set -eu
 
-work=$(mktemp -d)
-trap 'rm -rf "$work"' EXIT
+. test/lib/large.sh
 
-stet build bench/large_late.stet -o "$work/large"
-"$work/large"
+run_large large_late 0

@@ -2,16 +2,11 @@
 # Callers copy the README's way of choosing a `max_lead`, so this tries it in a project of theirs.
 set -eu
 
-package=$PWD
-work=$(mktemp -d)
-trap 'rm -rf "$work"' EXIT
+. test/lib/release.sh
 
 recipe=$(grep -o 'Sharder<Int>\.new([^`]*max_lead:[^`]*' README.md)
 
-stet new "$work/user" tool empty
-cd "$work/user"
-stet add "$package" graphs/edgeshard
-cat >src/main.stet <<EOF
+enter_new_project <<EOF
 import graphs/edgeshard { Sharder }
 
 fn start(edge_count: Size) -> Sharder<Int> {

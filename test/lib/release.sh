@@ -1,21 +1,27 @@
-# Releases programs as the package's users do. Scripts source this from the package's folder.
+# Sets up and releases programs as the package's users do. Scripts source this from the package's
+# folder.
 
 package=$PWD
 work=$(mktemp -d)
 trap 'rm -rf "$work"' EXIT
 
+# Goes into a new project that uses the package. Its program is the one on standard input.
+enter_new_project() {
+  program=$(cat)
+  project=$(mktemp -d "$work/XXXXXX")/user
+
+  stet new "$project" tool empty >&2
+  cd "$project"
+  stet add "$package" graphs/edgeshard >&2
+  printf '%s\n' "$program" >src/main.stet
+}
+
 # Releases the program on standard input, and prints what it prints. A release proves the package's
 # claims again for the user's own types, without the proofs that the package saved. So each program
 # gets a new project and an empty cache.
 release_and_run() (
-  folder=$(mktemp -d "$work/XXXXXX")
-  export STET_CACHE="$folder/cache"
-  program=$(cat)
-
-  stet new "$folder/user" tool empty >&2
-  cd "$folder/user"
-  stet add "$package" graphs/edgeshard >&2
-  printf '%s\n' "$program" >src/main.stet
+  export STET_CACHE="$(mktemp -d "$work/XXXXXX")/cache"
+  enter_new_project
   stet release >&2
 
   # A search's length depends on the type of node and on the rest of the program. So a proof that

@@ -1,7 +1,7 @@
 // Shards large streams, checks the results against the rules, and prints their mirrors.
 import edgeshard { ShardCount, Sharder, capacity_for }
-import ./checks { check, check_partition }
-import ../tests/helpers/streams
+import ./linear_checks { check, check_partition }
+import ../helpers/streams
 
 fn checked_mirror_count(edges: [(Int, Int)], shard_count: ShardCount, has_lead: Bool) -> Int {
   capacity = capacity_for(edges.size, shard_count, slack_percent: 5)

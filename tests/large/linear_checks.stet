@@ -1,5 +1,5 @@
 // Checks a large partition against the rules. This takes linear time, which the checks in
-// tests/rules.tests don't.
+// tests/helpers/checks.tests don't.
 import edgeshard { Moves, Partition, Phase, Replica, Shard, ShardCount, Sharder, capacity_for }
 
 pub fn check(holds: Bool, rule: Str) {

@@ -1,8 +1,8 @@
 // Gives every node of a large graph a home, and checks the results against the rules. It prints
 // counts of masters, in the README's words.
 import edgeshard { Partition, Placement, Sharder, capacity_for }
-import ./checks { check, check_partition }
-import ../tests/helpers/streams
+import ./linear_checks { check, check_partition }
+import ../helpers/streams
 
 const shard_count = 32
 

@@ -1,8 +1,8 @@
 // Improves streams on thousands of shards that are in order but for a few edges. None may stall.
 import edgeshard { Partition }
 import tasks
-import ./checks { check, checked_improvement, sharded }
-import ../tests/helpers/streams { with_late }
+import ./linear_checks { check, checked_improvement, sharded }
+import ../helpers/streams { with_late }
 
 // The limit is about ten times what these streams need. It's on CPU time, so that other work on the
 // machine doesn't count.

@@ -1,7 +1,7 @@
 // Improves large partitions, checks the results against the rules, and prints their mirrors.
 import edgeshard { ShardCount }
-import ./checks { check, checked_improvement, sharded }
-import ../tests/helpers/streams { shuffled }
+import ./linear_checks { check, checked_improvement, sharded }
+import ../helpers/streams { shuffled }
 
 // Prints a row of the README's table.
 fn report(stream: Str, shard_count: ShardCount, most_mirrors: Int, edges: [(Int, Int)]) {
