@@ -5,6 +5,6 @@ set -eu
 
 . test/lib/large.sh
 
-# It takes about two seconds. The limit is only there to catch a stall.
+# It takes a few seconds. The limit is only there to catch a stall.
 run_large large_homes 120
 expect_readme_phrases

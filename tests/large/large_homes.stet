@@ -1,33 +1,36 @@
-// Gives every node of a large graph a home, and checks the results against the rules. It prints
-// counts of masters, in the README's words.
-import edgeshard { Partition, Placement, Sharder, capacity_for }
+// Runs three experiments on the masters of a large graph. Each prints what it counted, in the
+// README's words.
+import edgeshard { Partition, Placement, capacity_for }
 import ./linear_checks { check, check_partition }
+import ../helpers/graphs { edges_by_shard, streamed }
 import ../helpers/streams
 
 const shard_count = 32
 
-fn sharded(edges: [(Int, Int)], homes: Map<Int, u32>) -> (Partition<Int>, List<Placement>) {
-  capacity = capacity_for(edges.size, shard_count, slack_percent: 5)
-  var sharder = Sharder<Int>.new(shard_count, capacity)
-  for node, shard in homes { sharder.set_home(node, shard) }
+type Homes = Map<Int, Int>
 
-  var placements = List<Placement>()
-  for (source, target) in edges { placements.push(sharder.add(source, target)) }
-  (sharder.finish(), placements)
+fn stream_with(homes: Homes, edges: [(Int, Int)]) -> (Partition<Int>, List<Placement>) {
+  capacity = capacity_for(edges.size, shard_count, slack_percent: 5)
+  streamed(shard_count, capacity, edges, homes: homes.map((node, shard) => (node, shard)))
 }
 
 // `graph` has these homes, and `plain` is the same graph with none.
-fn check_homes(graph: Partition<Int>, plain: Partition<Int>, homes: Map<Int, u32>) {
-  placed = plain.shards.map(shard => {
-    shard.edges.map(edge => (shard.nodes[edge.source], shard.nodes[edge.target]))
-  })
-
-  check_partition(graph, placed)
+fn check_against_plain(graph: Partition<Int>, plain: Partition<Int>, homes: Homes) {
+  check_partition(graph, edges_by_shard(plain))
   for node, home in homes {
     if graph.replicas_of(node).any(replica => replica.shard == home) {
-      check(graph.master_of(node)?.shard == home, "a master is at home if it has an edge there")
+      check(is_at_home(graph, node, home), "a master is at home if it has an edge there")
     }
   }
+}
+
+fn is_at_home(graph: Partition<Int>, node: Int, home: Int) -> Bool {
+  graph.master_of(node)?.shard == u32(home)
+}
+
+fn share_at_home(graph: Partition<Int>, homes: Homes) -> Text {
+  at_home = homes.count((node, home) => is_at_home(graph, node, home))
+  "{at_home.with_commas()} of {homes.size.with_commas()}"
 }
 
 fn master_range(graph: Partition<Int>) -> Text {
@@ -36,41 +39,48 @@ fn master_range(graph: Partition<Int>) -> Text {
   "{sorted[0].with_commas()} to {sorted[shard_count - 1].with_commas()}"
 }
 
-// A user chooses machines without knowing where the edges will go.
-fn report_homes_chosen_first(edges: [(Int, Int)], plain: Partition<Int>) {
-  var homes = Map<Int, u32>()
-  for shard in plain.shards {
-    for node in shard.nodes { homes[node] = u32(node % shard_count) }
-  }
-
-  (graph, _) = sharded(edges, homes)
-  check_homes(graph, plain, homes)
-  at_home = homes.count((node, home) => graph.master_of(node)?.shard == home)
-  Console.print("only {at_home.with_commas()} of {homes.size.with_commas()} masters are at home")
+// Improving leaves the masters uneven, even when there are no homes.
+fn report_without_homes(edges: [(Int, Int)]) {
+  (plain, _) = stream_with(Homes(), edges)
+  Console.print("has {master_range(plain)} before, and {master_range(plain.improve().0)} after")
 }
 
-fn main() {
-  edges = streams.power_law(1_000_000, 1)
-  (plain, plain_placements) = sharded(edges, Map())
+// A user chooses machines without knowing where the edges will go.
+fn report_homes_chosen_first(edges: [(Int, Int)]) {
+  (plain, _) = stream_with(Homes(), edges)
+  var homes = Homes()
+  for shard in plain.shards {
+    for node in shard.nodes { homes[node] = node % shard_count }
+  }
 
-  // Each node's home is the highest-numbered shard that it's on.
-  var homes = Map<Int, u32>()
+  (graph, _) = stream_with(homes, edges)
+  check_against_plain(graph, plain, homes)
+  Console.print("only {share_at_home(graph, homes)} masters are at home")
+}
+
+// Each node's home is the highest-numbered shard that it's on, so all apply until it's improved.
+fn report_homes_after_improving(edges: [(Int, Int)]) {
+  (plain, plain_placements) = stream_with(Homes(), edges)
+  var homes = Homes()
   for shard in plain.shards {
     for node in shard.nodes { homes[node] = shard.index }
   }
 
-  (graph, placements) = sharded(edges, homes)
+  (graph, placements) = stream_with(homes, edges)
   check(placements == plain_placements, "homes move no edge of the stream")
-  check(homes.all((node, home) => graph.master_of(node)?.shard == home), "every master is at home")
-  check_homes(graph, plain, homes)
+  check(homes.all((node, home) => is_at_home(graph, node, home)), "every master is at home")
+  check_against_plain(graph, plain, homes)
 
   (plain_better, plain_moves) = plain.improve()
   (better, moves) = graph.improve()
   check(moves == plain_moves, "homes move no edge in improving")
-  check_homes(better, plain_better, homes)
+  check_against_plain(better, plain_better, homes)
+  Console.print("{share_at_home(better, homes)} masters are still at home")
+}
 
-  Console.print("has {master_range(plain)} before, and {master_range(plain_better)} after")
-  report_homes_chosen_first(edges, plain)
-  at_home = homes.count((node, home) => better.master_of(node)?.shard == home)
-  Console.print("{at_home.with_commas()} of {homes.size.with_commas()} masters are still at home")
+fn main() {
+  edges = streams.power_law(1_000_000, 1)
+  report_without_homes(edges)
+  report_homes_chosen_first(edges)
+  report_homes_after_improving(edges)
 }

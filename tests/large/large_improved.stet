@@ -1,19 +1,20 @@
 // Improves large partitions, checks the results against the rules, and prints their mirrors.
 import edgeshard { ShardCount }
-import ./linear_checks { check, checked_improvement, sharded }
+import ./linear_checks { check, checked_improvement }
+import ../helpers/graphs { sharded_to_fit }
 import ../helpers/streams { shuffled }
 
 // Prints a row of the README's table.
 fn report(stream: Str, shard_count: ShardCount, most_mirrors: Int, edges: [(Int, Int)]) {
-  graph = sharded<Int>(edges, shard_count, slack_percent: 5)
+  graph = sharded_to_fit(shard_count, edges, slack_percent: 5)
   (better, moves) = checked_improvement(graph)
   check(better.mirror_count() <= most_mirrors, "worth the wait")
 
-  (without_slack, _) = checked_improvement(sharded<Int>(edges, shard_count, slack_percent: 0))
+  (without_slack, _) = checked_improvement(sharded_to_fit(shard_count, edges))
   check(without_slack.mirror_count() <= most_mirrors, "worth the wait on full shards")
 
   renamed = edges.map(((source, target)) => (other_name(source), other_name(target)))
-  check(sharded<Text>(renamed, shard_count, slack_percent: 5).improve().1 == moves, "any names")
+  check(sharded_to_fit(shard_count, renamed, slack_percent: 5).improve().1 == moves, "any names")
 
   before = graph.mirror_count().with_commas()
   Console.print("| {stream} | {shard_count} | {before} | {better.mirror_count().with_commas()} |")
@@ -24,7 +25,7 @@ fn other_name(node: Int) -> Text { "n{u32(node) *% 2_654_435_761}" }
 
 // The README gives this tree as a graph where improving misses a large gain.
 fn check_missed_gain(tree: [(Int, Int)]) {
-  (better, _) = sharded<Int>(tree, 16, slack_percent: 5).improve()
+  (better, _) = sharded_to_fit(16, tree, slack_percent: 5).improve()
   check(better.improve().1.moved_count == 0, "improving again moves nothing")
 
   // The edge to a node is at the position before its number, and the root has none.
@@ -53,9 +54,9 @@ fn main() {
   // These would run out of time if the work grew with the square of the shards, or if each shard
   // searched all of its hubs' edges.
   path = shuffled(List.filled_by(2_000_000, step => (step, step + 1)), 1)
-  (runs, _) = checked_improvement(sharded<Int>(path, 400_000, slack_percent: 0))
+  (runs, _) = checked_improvement(sharded_to_fit(400_000, path))
   check(runs.mirror_count() == 399_999, "a path is only cut where a shard fills")
 
-  hubs = sharded<Int>(streams.followers(500_000, 1), 50_000, slack_percent: 0)
+  hubs = sharded_to_fit(50_000, streams.followers(500_000, 1))
   check(checked_improvement(hubs).0.mirror_count() <= 4 * 50_000, "only hubs are copied")
 }

@@ -1,7 +1,8 @@
 // Improves streams on thousands of shards that are in order but for a few edges. None may stall.
 import edgeshard { Partition }
 import tasks
-import ./linear_checks { check, checked_improvement, sharded }
+import ./linear_checks { check, checked_improvement }
+import ../helpers/graphs { sharded_to_fit }
 import ../helpers/streams { with_late }
 
 // The limit is about ten times what these streams need. It's on CPU time, so that other work on the
@@ -38,7 +39,7 @@ fn count_stalls(shape: Str, edges: [(Int, Int)]) -> Int {
     for spare in 0..load {
       for late_count in 0..load {
         stream = with_late(edges[..shard_count * load - spare], late_count)
-        if improves_in_time(sharded<Int>(stream, shard_count, slack_percent: 0)) { continue }
+        if improves_in_time(sharded_to_fit(shard_count, stream)) { continue }
         Log.line("{shape} stalls at a load of {load}, with {spare} spare and {late_count} late")
         count += 1
       }
@@ -66,13 +67,13 @@ fn main() {
   check_every_offset()
 
   var band = with_late(streams.band(200_000, 5), 15)
-  check_case(sharded<Int>(band, 40_000, slack_percent: 0), 199_995, 199_995)
+  check_case(sharded_to_fit(40_000, band), 199_995, 199_995)
   band.swap(500_000, 501_000)
-  check_case(sharded<Int>(band, 40_000, slack_percent: 0), 200_036, 199_999)
+  check_case(sharded_to_fit(40_000, band), 200_036, 199_999)
 
   stars = with_late(streams.stars(655_360, 4), 26)
-  check_case(sharded<Int>(stars, 16_384, slack_percent: 5), 15_604, 15_604)
+  check_case(sharded_to_fit(16_384, stars, slack_percent: 5), 15_604, 15_604)
 
   followers = with_late(streams.followers_in_order(41_838, 3)[..125_513], 11)
-  check_case(sharded<Int>(followers, 7572, slack_percent: 5), 20_922, 20_922)
+  check_case(sharded_to_fit(7572, followers, slack_percent: 5), 20_922, 20_922)
 }

@@ -1,27 +1,18 @@
 // Shards large streams, checks the results against the rules, and prints their mirrors.
-import edgeshard { ShardCount, Sharder, capacity_for }
+import edgeshard { ShardCount, capacity_for }
 import ./linear_checks { check, check_partition }
+import ../helpers/graphs { edges_as_placed, no_lead, streamed }
 import ../helpers/streams
 
 fn checked_mirror_count(edges: [(Int, Int)], shard_count: ShardCount, has_lead: Bool) -> Int {
   capacity = capacity_for(edges.size, shard_count, slack_percent: 5)
-  lead = capacity / 20 + 1
-  var sharder = if has_lead {
-    Sharder<Int>.new(shard_count, capacity, max_lead: lead)
-  } else {
-    Sharder<Int>.new(shard_count, capacity)
-  }
+  lead = if has_lead { capacity / 20 + 1 } else { no_lead }
+  (graph, placements) = streamed(shard_count, capacity, edges, max_lead: lead)
 
-  var placed = List.filled(shard_count, List<(Int, Int)>())
-  for (source, target) in edges {
-    placed[sharder.add(source, target).shard].push((source, target))
-  }
-
-  graph = sharder.finish()
   loads = graph.shards.map(shard => shard.edges.size).sorted()
   check(loads.size == shard_count and loads[shard_count - 1] <= capacity, "capacity")
-  check(not has_lead or loads[shard_count - 1] - loads[0] <= lead, "lead")
-  check_partition(graph, placed)
+  check(loads[shard_count - 1] - loads[0] <= lead, "lead")
+  check_partition(graph, edges_as_placed(shard_count, edges, placements))
   graph.mirror_count()
 }
 

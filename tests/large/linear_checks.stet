@@ -1,19 +1,10 @@
 // Checks a large partition against the rules. This takes linear time, which the checks in
 // tests/helpers/checks.tests don't.
-import edgeshard { Moves, Partition, Phase, Replica, Shard, ShardCount, Sharder, capacity_for }
+import edgeshard { Moves, Partition, Phase, Replica, Shard }
+import ../helpers/graphs { named_edges }
 
 pub fn check(holds: Bool, rule: Str) {
   if not holds { panic("a rule is broken: {rule}") }
-}
-
-pub fn sharded<Node: Key + Copy + Owned>(
-  edges: [(Node, Node)],
-  shard_count: ShardCount,
-  slack_percent: Size,
-) -> Partition<Node> {
-  var sharder = Sharder<Node>.new(shard_count, capacity_for(edges.size, shard_count, slack_percent))
-  for (source, target) in edges { sharder.add(source, target) }
-  sharder.finish()
 }
 
 pub fn checked_improvement(graph: Partition<Int>) -> (Partition<Int>, Moves) {
@@ -29,10 +20,10 @@ pub fn checked_improvement(graph: Partition<Int>) -> (Partition<Int>, Moves) {
   var placed = List.filled(graph.shards.size, List<(Int, Int)>())
   var flows = Map<(u32, u32), Int>()
   for shard in graph.shards {
-    for position, edge in shard.edges {
+    for position, edge in named_edges(shard) {
       to = moves.new_places[shard.index][position]
       check(to.position == placed[to.shard].size, "edges are in order of their old places")
-      placed[to.shard].push((shard.nodes[edge.source], shard.nodes[edge.target]))
+      placed[to.shard].push(edge)
       flows.increment((shard.index, to.shard))
     }
   }
@@ -59,20 +50,19 @@ pub fn check_partition(graph: Partition<Int>, placed: [List<(Int, Int)>]) {
   check(graph.shards.size == placed.size, "shard count")
   check(graph.node_count() == degrees.size, "node count")
   for index, shard in graph.shards { check_local_graph(shard, placed[index]) }
-  check_masters(graph)
+  check_one_master_each(graph)
   check_exchange(graph, degrees)
 }
 
 fn check_local_graph(shard: Shard<Int>, placed: [(Int, Int)]) {
-  named = shard.edges.map(edge => (shard.nodes[edge.source], shard.nodes[edge.target]))
-  check(named == placed, "a shard has just the edges that it was given")
+  check(named_edges(shard) == placed, "a shard has just the edges that it was given")
 
   var touched = Set<Int>()
   for (source, target) in placed { touched.extend([source, target]) }
   check(shard.nodes == touched.keys(), "a shard numbers just the nodes that its edges touch")
 }
 
-fn check_masters(graph: Partition<Int>) {
+fn check_one_master_each(graph: Partition<Int>) {
   var masters = Map<Int, Replica>()
   for shard in graph.shards {
     for local, node in shard.nodes {
