@@ -22,7 +22,7 @@ pub fn grow_shards(graph: Adjacency, shard_count: Size, bounds: Bounds) -> List<
 
   var grower = Grower.new(graph, plan.order.reversed().map(index => components[index].fringe))
   for shard, load in plan.loads { grower.grow(graph, u32(shard), load) }
-  take grower.targets
+  take grower.destinations
 }
 
 // None of a node's links before `next_link` is left. `rank` is its position in `Grower.members`.
@@ -32,7 +32,7 @@ type Progress { edges_left: Size, next_link: Size, rank: u32 = 0 }
 type Candidate { edges_left: Size, rank: u32 }
 
 type Grower {
-  targets: List<u32>,
+  destinations: List<u32>,
   nodes: List<Progress>,
   latest_shards: List<u32>,
   // A stack of nodes to start from. Each piece of the graph that's left has one.
@@ -48,7 +48,7 @@ type Grower {
 
 fn Grower.new(graph: Adjacency, take seeds: List<u32>) -> Grower {
   Grower {
-    targets: List.filled(graph.edge_count, no_shard),
+    destinations: List.filled(graph.edge_count, no_shard),
     nodes: List.filled_by(graph.node_count(), node => Progress {
       edges_left: graph.link_count(node),
       next_link: graph.starts[node],
@@ -100,7 +100,7 @@ fn Grower.next_seed(edit self) -> u32 {
 // Takes one more of a member's edges.
 fn Grower.expand(edit self, graph: Adjacency, node: u32) {
   var at = @nodes[node].next_link
-  while @targets[graph.links[at].edge] != no_shard { at += 1 }
+  while @destinations[graph.links[at].edge] != no_shard { at += 1 }
   @nodes[node].next_link = at + 1
 
   Link { neighbor, edge } = graph.links[at]
@@ -120,7 +120,7 @@ fn Grower.join(edit self, graph: Adjacency, node: u32) {
   @budget = max(@budget - (end - first), 0)
   for link in graph.links[first..end] {
     Link { neighbor, edge } = link
-    if @latest_shards[neighbor] != @shard or @targets[edge] != no_shard { continue }
+    if @latest_shards[neighbor] != @shard or @destinations[edge] != no_shard { continue }
     if @room == 0 { break }
     @take_edge(edge, node, neighbor)
     @enqueue(neighbor)
@@ -130,7 +130,7 @@ fn Grower.join(edit self, graph: Adjacency, node: u32) {
 }
 
 fn Grower.take_edge(edit self, edge: Size, node: u32, neighbor: u32) {
-  @targets[edge] = @shard
+  @destinations[edge] = @shard
   @room -= 1
   @nodes[node].edges_left -= 1
   if neighbor != node { @nodes[neighbor].edges_left -= 1 }

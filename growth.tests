@@ -28,16 +28,16 @@ test "every edge gets a shard, within the bounds" (
   }
 
   graph = graph_of(as_edges(edges))
-  targets = grow_shards(graph, count, bounds)
-  expect targets.size == edges.size and targets.all(target => target < count)
+  destinations = grow_shards(graph, count, bounds)
+  expect destinations.size == edges.size and destinations.all(destination => destination < count)
   for shard in 0..count {
-    expect bounds.least <= targets.count(target => target == shard) <= bounds.most
+    expect bounds.least <= destinations.count(destination => destination == shard) <= bounds.most
   }
 }
 
 test "the edges that a hub's search misses still get a shard" {
   // Three hubs have repeated edges and loops, far more than a search on a shard of 5 may look at.
   graph = graph_of(List.filled_by(3000, at => (at % 3, at / 1000)))
-  targets = grow_shards(graph, 600, Bounds { least: 5, most: 5 })
-  expect targets.sorted() == List.filled_by(3000, at => u32(at / 5))
+  destinations = grow_shards(graph, 600, Bounds { least: 5, most: 5 })
+  expect destinations.sorted() == List.filled_by(3000, at => u32(at / 5))
 }

@@ -39,7 +39,7 @@ pub fn Partition.improve(self) -> (Partition<Node>, Moves) {
 
   if @mirror_count() > 0 {
     bounds = @load_bounds()
-    proposal = moves_for(@proposed_targets(bounds))
+    proposal = moves_for(@proposed_destinations(bounds))
     if not proposal.old_places.all(places => bounds.least <= places.size <= bounds.most) {
       panic("the new shards were grown within the bounds")
     }
@@ -63,16 +63,16 @@ fn Partition.load_bounds(self) -> Bounds {
 }
 
 // Returns a new shard for each edge, laid out as the old shards' edges are.
-fn Partition.proposed_targets(self, bounds: Bounds) -> List<List<u32>> {
+fn Partition.proposed_destinations(self, bounds: Bounds) -> List<List<u32>> {
   claim result.size == @shards.size
   claim every index, row in result { row.size == @shards[index].edges.size }
 
   graph = Adjacency.of(@shards, @masters_without_homes())
-  targets = growth.grow_shards(graph, @shards.size, bounds)
+  destinations = growth.grow_shards(graph, @shards.size, bounds)
 
   var rows = List<List<u32>>(), start = 0
   for shard in @shards {
-    rows.push(copy targets[start..start + shard.edges.size])
+    rows.push(copy destinations[start..start + shard.edges.size])
     start += shard.edges.size
   }
 
@@ -88,18 +88,18 @@ fn Partition.masters_without_homes(self) -> List<List<Replica>> {
   choose_masters(directory, Map<Node, u32>())
 }
 
-// Returns the moves to these new shards, once those have been given their numbers.
-fn moves_for(targets: [List<u32>]) -> Moves {
-  proved require targets.size < 1 << 32
-  claim result.new_places.size == targets.size
-  claim every shard, places in result.new_places { places.size == targets[shard].size }
+// Returns the moves to these new shards, once those have been relabeled.
+fn moves_for(destinations: [List<u32>]) -> Moves {
+  proved require destinations.size < 1 << 32
+  claim result.new_places.size == destinations.size
+  claim every shard, places in result.new_places { places.size == destinations[shard].size }
   claim has_no_needless_moves(result)
 
-  numbered = numbering.renumbered(targets)
-  record = moves.from_targets(numbered)
+  labeled = relabeling.relabeled(destinations)
+  record = moves.from_destinations(labeled)
   prove every from, places in record.new_places {
-    every shard in 0..numbered.size {
-      places.count(to => to.shard == shard) == numbered[from].count(target => target == shard)
+    every shard in 0..labeled.size {
+      places.count(to => to.shard == shard) == labeled[from].count(label => label == shard)
     }
   }
 

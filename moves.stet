@@ -18,27 +18,27 @@ pub type Moves {
 
 Moves is Equal
 
-// Sends the edge at each old place to the shard `targets[shard][position]`. A new shard lists its
-// edges by old shard, and then by old position.
-pub fn from_targets(targets: [List<u32>]) -> Moves {
-  proved require targets.size < 1 << 32
-  claim result.new_places.size == targets.size
-  claim every shard, places in result.new_places { follow(places, targets[shard]) }
+// Sends the edge at each old place to the shard `destinations[shard][position]`. A new shard lists
+// its edges by old shard, and then by old position.
+pub fn from_destinations(destinations: [List<u32>]) -> Moves {
+  proved require destinations.size < 1 << 32
+  claim result.new_places.size == destinations.size
+  claim every shard, places in result.new_places { follow(places, destinations[shard]) }
 
   var new_places = List<List<Place>>()
-  var old_places = List.filled(targets.size, List<Place>())
-  for shard, row in targets {
-    invariant new_places.size == shard and old_places.size == targets.size
+  var old_places = List.filled(destinations.size, List<Place>())
+  for shard, row in destinations {
+    invariant new_places.size == shard and old_places.size == destinations.size
     invariant every places in old_places { are_in_order(places) }
 
     var places = List<Place>()
-    for position, target in row {
-      invariant old_places.size == targets.size and follow(places, row[..position])
+    for position, destination in row {
+      invariant old_places.size == destinations.size and follow(places, row[..position])
       invariant leads_back(new_places + [places], old_places)
       invariant leads_back(old_places, new_places + [places])
 
-      places.push(Place { shard: target, position: old_places[target].size })
-      old_places[target].push(Place { shard: u32(shard), position })
+      places.push(Place { shard: destination, position: old_places[destination].size })
+      old_places[destination].push(Place { shard: u32(shard), position })
     }
 
     new_places.push(places)
@@ -113,9 +113,9 @@ spec fn are_in_order(places: [Place]) -> Bool {
   }
 }
 
-pub spec fn follow(places: [Place], targets: [u32]) -> Bool {
-  places.size == targets.size
-    and every position, place in places { place.shard == targets[position] }
+pub spec fn follow(places: [Place], destinations: [u32]) -> Bool {
+  places.size == destinations.size
+    and every position, place in places { place.shard == destinations[position] }
 }
 
 spec fn count_moved(new_places: [List<Place>]) -> Int {

@@ -8,8 +8,8 @@ import ./footprint { Footprint, Replica }
 import ./growth
 import ./masters { are_spread, choose_masters, with_homes }
 import ./moves { Moves, Place }
-import ./numbering
 import ./packing { Bounds }
+import ./relabeling
 import ./shard { Edge, Shard, has_edge_at, is_compact, lists_match }
 
 pub type Partition<Node: Key + Copy + Owned> {
