@@ -1,12 +1,15 @@
 // The new shards are grown in no useful order. This labels each with an old shard's number, so that
 // edges stay where they were if they can. That label is its number in the improved partition.
 
-// For a new shard and an old one, how many edges they have in common. With many shards most pairs
-// have none, and those are left out.
-type Overlaps = Map<(u32, u32), Size>
+data Pair { new_shard: u32, old_shard: u32 }
+
+// How many edges a new shard and an old one have in common. With many shards most pairs have none,
+// and those are left out.
+type Overlaps = Map<Pair, Size>
+type Overlap = MapEntry<Pair, Size>
 
 // The old shards that each new one overlaps, and the new shards that each old one does.
-type OverlapIndex { labels_for: List<List<u32>>, shards_for: List<List<u32>> }
+type OverlapIndex { old_shards: List<List<u32>>, new_shards: List<List<u32>> }
 
 // The label of each new shard, and the new shard that has each label.
 type Labeling { label_of: List<u32>, shard_with: List<u32> }
@@ -24,10 +27,9 @@ pub fn relabeled(destinations: [List<u32>]) -> List<List<u32>> {
   Labeling { label_of, shard_with } = choose_labels(overlaps, destinations.size)
   rows = destinations.map(row => row.map(destination => label_of[destination]))
 
-  prove every shard, row in rows {
+  prove every old_shard, row in rows {
     every label in 0..rows.size {
-      row.count(destination => destination == label)
-        == kept(overlaps, shard_with[label], u32(shard))
+      row.count(to => to == label) == kept(overlaps, shard_with[label], u32(old_shard))
     }
   }
 
@@ -36,42 +38,42 @@ pub fn relabeled(destinations: [List<u32>]) -> List<List<u32>> {
 
 fn count_overlaps(destinations: [List<u32>]) -> Overlaps {
   proved require destinations.size < 1 << 32
-  claim every shard, row in destinations {
-    every destination: u32 {
-      kept(result, destination, u32(shard)) == row.count_of(destination)
+  claim every old_shard, row in destinations {
+    every new_shard: u32 {
+      kept(result, new_shard, u32(old_shard)) == row.count_of(new_shard)
     }
   }
 
   var overlaps = Overlaps()
-  for shard, row in destinations {
-    invariant every key, _ in overlaps { key.1 < shard }
-    invariant every done in 0..shard {
-      every destination: u32 {
-        kept(overlaps, destination, u32(done)) == destinations[done].count_of(destination)
+  for old_shard, row in destinations {
+    invariant every pair, _ in overlaps { pair.old_shard < old_shard }
+    invariant every done in 0..old_shard {
+      every other: u32 {
+        kept(overlaps, other, u32(done)) == destinations[done].count_of(other)
       }
     }
 
-    for position, destination in row {
-      invariant every key, _ in overlaps { key.1 <= shard }
-      invariant every done in 0..shard {
+    for position, new_shard in row {
+      invariant every pair, _ in overlaps { pair.old_shard <= old_shard }
+      invariant every done in 0..old_shard {
         every other: u32 {
           kept(overlaps, other, u32(done)) == destinations[done].count_of(other)
         }
       }
 
       invariant every other: u32 {
-        kept(overlaps, other, u32(shard)) == row[..position].count_of(other)
+        kept(overlaps, other, u32(old_shard)) == row[..position].count_of(other)
       }
 
-      overlaps.get_or_insert((destination, u32(shard)), 0) += 1
+      overlaps.get_or_insert(Pair { new_shard, old_shard: u32(old_shard) }, 0) += 1
     }
   }
 
   overlaps
 }
 
-// Returns a label for each new shard. A swap can only help if it gives one of the two the label
-// of an old shard that it overlaps more, so no others are tried.
+// Returns a label for each new shard. A swap can only help if it gives one of the two the number of
+// an old shard that it overlaps more, so no others are tried.
 fn choose_labels(overlaps: Overlaps, shard_count: Size) -> Labeling {
   proved require shard_count < 1 << 32
   claim result.label_of.size == shard_count
@@ -81,35 +83,56 @@ fn choose_labels(overlaps: Overlaps, shard_count: Size) -> Labeling {
     }
   }
 
-  label_of = List.filled_by(shard_count, shard => u32(shard))
-  var chosen = Labeling { label_of, shard_with: label_of }
-
   // Taking the largest overlaps first leaves little to undo.
   var candidates = overlaps.entry_list()
   candidates.sort_by_int(entry => -entry.value)
-  for candidate in candidates {
-    (shard, wanted) = candidate.key
-    if chosen.should_take(overlaps, shard, wanted) { chosen.swap(shard, chosen.shard_with[wanted]) }
-  }
+  var chosen = Labeling.first_guess(overlaps, candidates, shard_count)
 
   // That pass's later swaps may have made others worth making.
-  var unsettled = Set<u32>()
-  for at, candidate in candidates {
-    invariant every done in candidates[..at] {
-      if chosen.is_swap_due(overlaps, done.key) { unsettled.has(done.key.0) }
-    }
-
-    (shard, wanted) = candidate.key
-    if chosen.should_take(overlaps, shard, wanted) { unsettled.add(shard) }
-  }
-
-  prove chosen.is_settled_but_for(overlaps, unsettled.keys())
+  unsettled = chosen.unsettled_shards(overlaps, candidates)
+  prove chosen.is_settled_but_for(overlaps, unsettled)
   if not unsettled.is_empty() {
-    chosen.settle(overlaps, OverlapIndex.of(candidates, shard_count), unsettled.keys())
+    chosen.settle(overlaps, OverlapIndex.of(candidates, shard_count), unsettled)
   }
 
   prove chosen.is_settled_but_for(overlaps, [])
   chosen
+}
+
+// Goes through the candidates once, and makes each swap that's worth making at the time.
+fn Labeling.first_guess(overlaps: Overlaps, candidates: [Overlap], shard_count: Size) -> Labeling {
+  proved require shard_count < 1 << 32
+  claim result.label_of.size == shard_count
+
+  in_order = List.filled_by(shard_count, shard => u32(shard))
+  var guess = Labeling { label_of: in_order, shard_with: in_order }
+  for candidate in candidates {
+    Pair { new_shard, old_shard } = candidate.key
+    if guess.should_take(overlaps, new_shard, old_shard) {
+      guess.swap(new_shard, guess.shard_with[old_shard])
+    }
+  }
+
+  guess
+}
+
+// Lists the new shards that should take another label, once each.
+fn Labeling.unsettled_shards(self, overlaps: Overlaps, candidates: [Overlap]) -> List<u32> {
+  claim every candidate in candidates {
+    if @is_swap_due(overlaps, candidate.key) { result.has(candidate.key.new_shard) }
+  }
+
+  var unsettled = Set<u32>()
+  for at, candidate in candidates {
+    invariant every done in candidates[..at] {
+      if @is_swap_due(overlaps, done.key) { unsettled.has(done.key.new_shard) }
+    }
+
+    Pair { new_shard, old_shard } = candidate.key
+    if @should_take(overlaps, new_shard, old_shard) { unsettled.add(new_shard) }
+  }
+
+  unsettled.keys()
 }
 
 // Swaps until no swap helps. One can lead to another, in a chain through all the shards, so only
@@ -132,17 +155,19 @@ fn Labeling.settle(edit self, overlaps: Overlaps, index: OverlapIndex, take unse
 fn Labeling.rival_for(self, overlaps: Overlaps, index: OverlapIndex, shard: u32) -> u32? {
   proved require index.covers(overlaps)
   claim if result is none {
-    every key, _ in overlaps {
-      if @is_swap_due(overlaps, key) { key.0 != shard and @shard_with[key.1] != shard }
+    every pair, _ in overlaps {
+      if @is_swap_due(overlaps, pair) {
+        pair.new_shard != shard and @shard_with[pair.old_shard] != shard
+      }
     }
   }
 
-  for wanted in index.labels_for[shard] {
+  for wanted in index.old_shards[shard] {
     if @should_take(overlaps, shard, wanted) { return @shard_with[wanted] }
   }
 
   current = @label_of[shard]
-  for rival in index.shards_for[current] {
+  for rival in index.new_shards[current] {
     if @should_take(overlaps, rival, current) { return rival }
   }
 
@@ -161,15 +186,15 @@ fn Labeling.swap(edit self, shard: u32, rival: u32) {
   @label_of.swap(shard, rival)
 }
 
-fn OverlapIndex.of(entries: [MapEntry<(u32, u32), Size>], shard_count: Size) -> OverlapIndex {
-  claim every entry in entries { result.has(entry.key.0, entry.key.1) }
+fn OverlapIndex.of(entries: [Overlap], shard_count: Size) -> OverlapIndex {
+  claim every entry in entries { result.has(entry.key) }
 
   empty = List.filled(shard_count, List<u32>())
-  var index = OverlapIndex { labels_for: empty, shards_for: empty }
+  var index = OverlapIndex { old_shards: empty, new_shards: empty }
   for entry in entries {
-    (shard, label) = entry.key
-    index.labels_for[shard].push(label)
-    index.shards_for[label].push(shard)
+    Pair { new_shard, old_shard } = entry.key
+    index.old_shards[new_shard].push(old_shard)
+    index.new_shards[old_shard].push(new_shard)
   }
 
   index
@@ -182,38 +207,43 @@ fn swap_helps(overlaps: Overlaps, shard: u32, current: u32, rival: u32, wanted: 
 }
 
 // Counts the edges that wouldn't move, if a new shard had this label.
-fn kept(overlaps: Overlaps, shard: u32, label: u32) -> Size { overlaps.get((shard, label)) else 0 }
+fn kept(overlaps: Overlaps, shard: u32, label: u32) -> Size {
+  overlaps.get(Pair { new_shard: shard, old_shard: label }) else 0
+}
 
 // No two shards send each other more edges than they keep.
 pub spec fn no_swap_helps(destinations: [List<u32>]) -> Bool {
   every a, from_a in destinations {
     every b, from_b in destinations {
-      from_a.count(destination => destination == b) + from_b.count(destination => destination == a)
-        <= from_a.count(destination => destination == a)
-          + from_b.count(destination => destination == b)
+      from_a.count(to => to == b) + from_b.count(to => to == a)
+        <= from_a.count(to => to == a) + from_b.count(to => to == b)
     }
   }
 }
 
 // Any swap that's still to be made involves one of these shards.
 spec fn Labeling.is_settled_but_for(self, overlaps: Overlaps, unsettled: [u32]) -> Bool {
-  every key, _ in overlaps {
-    if @is_swap_due(overlaps, key) { unsettled.has(key.0) or unsettled.has(@shard_with[key.1]) }
+  every pair, _ in overlaps {
+    if @is_swap_due(overlaps, pair) {
+      unsettled.has(pair.new_shard) or unsettled.has(@shard_with[pair.old_shard])
+    }
   }
 }
 
-spec fn Labeling.is_swap_due(self, overlaps: Overlaps, key: (u32, u32)) -> Bool {
-  key.0 < @label_of.size and key.1 < @label_of.size and @should_take(overlaps, key.0, key.1)
+spec fn Labeling.is_swap_due(self, overlaps: Overlaps, pair: Pair) -> Bool {
+  pair.new_shard < @label_of.size
+    and pair.old_shard < @label_of.size
+    and @should_take(overlaps, pair.new_shard, pair.old_shard)
 }
 
 spec fn OverlapIndex.covers(self, overlaps: Overlaps) -> Bool {
-  every key, _ in overlaps { @has(key.0, key.1) }
+  every pair, _ in overlaps { @has(pair) }
 }
 
-spec fn OverlapIndex.has(self, shard: u32, label: u32) -> Bool {
-  (@labels_for.get(shard) is some(labels) and labels.has(label))
-    and @shards_for.get(label) is some(shards)
-    and shards.has(shard)
+spec fn OverlapIndex.has(self, pair: Pair) -> Bool {
+  (@old_shards.get(pair.new_shard) is some(olds) and olds.has(pair.old_shard))
+    and @new_shards.get(pair.old_shard) is some(news)
+    and news.has(pair.new_shard)
 }
 
 spec fn are_inverses(label_of: [u32], shard_with: [u32], count: Int) -> Bool {
