@@ -82,24 +82,6 @@ pub fn Directory.add_endpoint(edit self, node: Node, shard: u32) -> u32 {
   local
 }
 
-pub fn Directory.from_parts(
-  take nodes: List<List<Node>>,
-  take footprints: Map<Node, Footprint>,
-) -> Directory<Node> {
-  proved require nodes.size < 1 << 32
-  proved require every node, footprint in footprints {
-    every replica in footprint.replicas { is_copy_of(nodes, replica, node) }
-  }
-
-  proved require every shard, row in nodes {
-    every local, node in row {
-      footprints.get(node) is some(footprint) and footprint.has_replica(shard, local)
-    }
-  }
-
-  Directory { nodes, footprints }
-}
-
 pub fn Directory.into_parts(take self) -> (List<List<Node>>, Map<Node, Footprint>) {
   Directory { nodes, footprints } = take self
   (nodes, footprints)

@@ -84,8 +84,7 @@ fn Partition.proposed_destinations(self, bounds: Bounds) -> List<List<u32>> {
 fn Partition.masters_without_homes(self) -> List<List<Replica>> {
   if @homes.is_empty() { return @shards.map(shard => shard.masters) }
 
-  directory = Directory<Node>.from_parts(@shards.map(shard => shard.nodes), @footprints)
-  choose_masters(directory, Map<Node, u32>())
+  choose_masters(@shards.map(shard => shard.nodes.size), @footprints, Map<Node, u32>())
 }
 
 // Returns the moves to these new shards, once those have been relabeled.

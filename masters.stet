@@ -2,119 +2,126 @@
 import ./directory { Directory, is_copy_of }
 import ./footprint { Footprint, Replica }
 
-// Returns the master of each node on each shard, laid out as `directory.nodes` is. Any copy would
-// cost the same number of messages, so a master that isn't at home goes to the shard that has
-// fewest so far.
+// The masters so far, and how many each shard has. `needs_choice` has an entry for each node, in
+// order, which is true if its master isn't fixed.
+type Draft { masters: List<List<Replica>>, counts: List<Int>, needs_choice: List<Bool> }
+
+// Takes the number of nodes on each shard, and returns the master of each, by shard and then by
+// local number. Any copy would cost the same number of messages, so a master that isn't fixed goes
+// to the shard that has fewest so far.
 pub fn choose_masters<Node: Key + Copy + Owned>(
-  directory: Directory<Node>,
+  node_counts: [Size],
+  footprints: Map<Node, Footprint>,
   homes: Map<Node, u32>,
 ) -> List<List<Replica>> {
-  claim are_copies(directory.nodes, result)
-  claim every _, footprint in directory.footprints { agree(footprint.replicas, result) }
-  claim are_spread(with_homes(directory.footprints, homes), result)
-  claim every node in with_homes(directory.footprints, homes) { keeps_home(node, result) }
+  spec nodes = with_homes(footprints, homes)
+  proved require fit_32_bits(node_counts) and are_laid_out(nodes, node_counts)
+  claim has_rows_of(node_counts, result)
+  claim every node in nodes { has_master(node, result) }
+  claim are_spread(nodes, result)
 
-  var masters = List.filled_by(directory.nodes.size, shard => {
-    List.filled_by(directory.nodes[shard].size, local => Replica {
-      shard: u32(shard),
-      local: u32(local),
-    })
-  })
-
-  var counts = fixed_master_counts(directory, homes)
-  spec nodes = with_homes(directory.footprints, homes)
+  // Counting the fixed masters first lets the others fill in around them.
+  var draft = with_fixed_masters(node_counts, footprints, homes)
   spec var choices = List<u32?>()
-  for turn in 0..directory.footprints.size {
-    invariant are_copies(directory.nodes, masters)
-    invariant choices.size == turn and counts.size == directory.nodes.size
-    invariant every done in 0..turn { agree(nodes[done].replicas, masters) }
-    invariant every done in 0..turn { keeps_home(nodes[done], masters) }
-    invariant every done in 0..turn { choices[done] == choice_for(nodes[done], masters) }
-    invariant every shard, count in counts { count == masters_on(shard, nodes, choices) }
+  for turn in 0..footprints.size {
+    invariant has_rows_of(node_counts, draft.masters)
+    invariant choices.size == turn and draft.counts.size == node_counts.size
+    invariant every at, node in nodes {
+      if at < turn or not has_choice(node) { has_master(node, draft.masters) }
+    }
+
+    invariant every done in 0..turn { choices[done] == choice_for(nodes[done], draft.masters) }
+    invariant every shard, count in draft.counts { count == masters_on(shard, nodes, choices) }
     invariant every done in 0..turn {
       is_emptiest(choices[done], nodes[done], nodes, choices[..done])
     }
 
-    footprint = directory.footprints.value_at(turn)
-
-    // No two nodes share a copy, so this choice leaves the earlier ones alone.
-    prove every done in 0..turn {
-      every replica in nodes[done].replicas {
-        not is_among(footprint.replicas, replica.shard, replica.local)
-      }
-    }
-
-    if footprint.replicas.size < 2 {
+    if not draft.needs_choice[turn] {
       spec choices += [none]
       continue
     }
 
-    if copy_at_home(directory.footprints.key_at(turn), footprint, homes) is some(at_home) {
-      set_master(edit masters, footprint.replicas, at_home)
-      spec choices += [none]
-      continue
-    }
-
-    master = footprint.replicas.min_by(replica => counts[replica.shard])
+    footprint = footprints.value_at(turn)
+    master = footprint.replicas.min_by(replica => draft.counts[replica.shard])
       else panic("the node has replicas")
 
-    counts[master.shard] += 1
-    set_master(edit masters, footprint.replicas, master)
+    draft.counts[master.shard] += 1
+    set_master(edit draft.masters, footprint.replicas, master)
     spec choices += [master.shard]
   }
 
-  prove choices == nodes.map(node => choice_for(node, masters))
-  masters
+  prove choices == nodes.map(node => choice_for(node, draft.masters))
+  take draft.masters
+}
+
+// Sets and counts the masters that leave no choice.
+fn with_fixed_masters<Node: Key + Copy + Owned>(
+  node_counts: [Size],
+  footprints: Map<Node, Footprint>,
+  homes: Map<Node, u32>,
+) -> Draft {
+  spec nodes = with_homes(footprints, homes)
+  proved require fit_32_bits(node_counts) and are_laid_out(nodes, node_counts)
+  claim has_rows_of(node_counts, result.masters) and result.counts.size == node_counts.size
+  claim result.needs_choice == nodes.map(node => has_choice(node))
+  claim every node in nodes { has_choice(node) or has_master(node, result.masters) }
+  claim every shard, count in result.counts {
+    count == nodes.count(node => is_fixed_on(node, shard))
+  }
+
+  // Each copy starts as its own master, which saves writing to the many nodes that have just one.
+  var masters = List.filled_by(node_counts.size, shard => {
+    List.filled_by(node_counts[shard], local => Replica { shard: u32(shard), local: u32(local) })
+  })
+
+  var counts = List.filled(node_counts.size, 0), needs_choice = List.filled(footprints.size, false)
+  for turn in 0..footprints.size {
+    invariant has_rows_of(node_counts, masters) and counts.size == node_counts.size
+    invariant needs_choice.size == nodes.size
+    invariant every at, node in nodes { needs_choice[at] == (at < turn and has_choice(node)) }
+    invariant every at, node in nodes {
+      if node.replicas.size < 2 or (at < turn and not has_choice(node)) {
+        has_master(node, masters)
+      }
+    }
+
+    invariant every shard, count in counts {
+      count == nodes[..turn].count(node => is_fixed_on(node, shard))
+    }
+
+    footprint = footprints.value_at(turn)
+    is_copied = footprint.replicas.size >= 2
+    if fixed_master(footprints.key_at(turn), footprint, homes) is some(master) {
+      counts[master.shard] += 1
+      if is_copied { set_master(edit masters, footprint.replicas, master) }
+    } else {
+      needs_choice[turn] = is_copied
+    }
+  }
+
+  Draft { masters, counts, needs_choice }
 }
 
 fn set_master(edit masters: List<List<Replica>>, replicas: [Replica], master: Replica) {
   claim masters.size == old masters.size
-  claim every shard, row in masters {
-    row.size == (old masters)[shard].size and every local, now in row {
-      now == if is_among(replicas, shard, local) { master } else { (old masters)[shard][local] }
-    }
+  claim every shard, row in masters { row.size == (old masters)[shard].size }
+  claim every other: Replica {
+    master_at(masters, other)
+      == if replicas.has(other) { master } else { master_at(old masters, other) }
   }
 
   for replica in replicas { masters[replica.shard][replica.local] = master }
 }
 
-// A node that's on one shard, or has a copy at its home, has no choice of master. Counting those
-// first lets the others fill in around them.
-fn fixed_master_counts<Node: Key + Copy + Owned>(
-  directory: Directory<Node>,
-  homes: Map<Node, u32>,
-) -> List<Int> {
-  claim result.size == directory.nodes.size
-  claim every shard, count in result {
-    count == with_homes(directory.footprints, homes).count(node => is_fixed_on(node, shard))
-  }
-
-  var counts = List.filled(directory.nodes.size, 0)
-  spec nodes = with_homes(directory.footprints, homes)
-  for turn in 0..directory.footprints.size {
-    // The prover can find these itself, but only by a long search.
-    invariant counts.size == directory.nodes.size
-    invariant every shard, count in counts {
-      count == nodes[..turn].count(node => is_fixed_on(node, shard))
-    }
-
-    footprint = directory.footprints.value_at(turn)
-    if footprint.replicas is [only] {
-      counts[only.shard] += 1
-    } else if copy_at_home(directory.footprints.key_at(turn), footprint, homes) is some(at_home) {
-      counts[at_home.shard] += 1
-    }
-  }
-
-  counts
-}
-
-// Returns none if the node has no home, or has no edge there. A master has to be with an edge.
-fn copy_at_home<Node: Key + Copy + Owned>(
+// Returns the node's only copy, or else the one at its home. Any other node has a choice of master.
+// That includes one with no edge at its home, since a master has to be with an edge.
+fn fixed_master<Node: Key + Copy + Owned>(
   node: Node,
   footprint: Footprint,
   homes: Map<Node, u32>,
 ) -> Replica? {
+  if footprint.replicas is [only] { return only }
+
   shard = try homes.get(node)
   Replica { shard, local: try footprint.local_on(shard) }
 }
@@ -130,18 +137,47 @@ pub spec fn with_homes<Node: Key + Copy + Owned>(
     .map(entry => Whereabouts { replicas: entry.value.replicas, home: homes.get(entry.key) })
 }
 
-// Each node on each shard has an entry in `masters`, which is a copy of the same node.
-pub spec fn are_copies<Node: Exact + Equal>(nodes: [List<Node>], masters: [List<Replica>]) -> Bool {
-  masters.size == nodes.size and every shard, row in nodes {
-    masters[shard].size == row.size
-      and every local, node in row { is_copy_of(nodes, masters[shard][local], node) }
+// A directory lists every copy under its node, so a master that's one of a node's own copies is a
+// copy of the right node wherever it's named.
+pub proof fn masters_are_copies<Node: Key + Copy + Owned>(
+  directory: Directory<Node>,
+  homes: Map<Node, u32>,
+  masters: [List<Replica>],
+) {
+  require has_rows_of(directory.nodes.map(nodes => nodes.size), masters)
+  require every node in with_homes(directory.footprints, homes) { has_master(node, masters) }
+  claim every shard, row in directory.nodes {
+    every local, node in row { is_copy_of(directory.nodes, masters[shard][local], node) }
   }
 }
 
-// If the node has a copy at its home, that one is the master.
-spec fn keeps_home(node: Whereabouts, masters: [List<Replica>]) -> Bool {
-  every replica in node.replicas {
-    if node.home == replica.shard { master_at(masters, replica) == replica }
+// A Replica can name every node of every shard.
+spec fn fit_32_bits(node_counts: [Size]) -> Bool {
+  node_counts.size < 1 << 32 and every count in node_counts { count <= 1 << 32 }
+}
+
+// Every copy has a local number that its shard has, and no two nodes share one.
+pub spec fn are_laid_out(nodes: [Whereabouts], node_counts: [Size]) -> Bool {
+  every at, node in nodes {
+    every replica in node.replicas {
+      replica.shard < node_counts.size
+        and replica.local < node_counts[replica.shard]
+        and every other_at, other in nodes { other_at == at or not other.replicas.has(replica) }
+    }
+  }
+}
+
+spec fn has_rows_of(node_counts: [Size], masters: [List<Replica>]) -> Bool {
+  masters.size == node_counts.size
+    and every shard, row in masters { row.size == node_counts[shard] }
+}
+
+// The node's copies all name the same one of them. If it has a copy at its home, it's that one.
+spec fn has_master(node: Whereabouts, masters: [List<Replica>]) -> Bool {
+  agree(node.replicas, masters) and every replica in node.replicas {
+    master_at(masters, replica) is some(master)
+      and node.replicas.has(master)
+      and (node.home != replica.shard or master == replica)
   }
 }
 
@@ -195,8 +231,4 @@ pub spec fn agree(replicas: [Replica], masters: [List<Replica>]) -> Bool {
 
 pub spec fn master_at(masters: [List<Replica>], replica: Replica) -> Replica? {
   try (try masters.get(replica.shard)).get(replica.local)
-}
-
-spec fn is_among(replicas: [Replica], shard: Int, local: Int) -> Bool {
-  any replica in replicas { replica.shard == shard and replica.local == local }
 }

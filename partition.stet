@@ -6,7 +6,7 @@ import ./directory { Directory, is_copy_of }
 import ./exchange { correspond, list_masters, list_mirrors, are_mirror_lists }
 import ./footprint { Footprint, Replica }
 import ./growth
-import ./masters { are_spread, choose_masters, with_homes }
+import ./masters { are_spread, choose_masters, masters_are_copies, with_homes }
 import ./moves { Moves, Place }
 import ./packing { Bounds }
 import ./relabeling
@@ -88,7 +88,9 @@ pub fn build<Node: Key + Copy + Owned>(
     shard.nodes == (old directory).nodes[index] and shard.edges == (old edges)[index]
   }
 
-  var masters = choose_masters(directory, homes)
+  var masters =
+    choose_masters(directory.nodes.map(nodes => nodes.size), directory.footprints, homes)
+  proof masters_are_copies(directory, homes, masters)
   var mirror_lists = List.filled_by(masters.size, index => list_mirrors(u32(index), masters[index]))
   var master_lists = list_masters(mirror_lists, masters)
 
