@@ -35,7 +35,7 @@ pub fn Partition.improve(self) -> (Partition<Node>, Moves) {
   }
 
   // Swapping the numbers of two new shards wouldn't leave more edges where they were.
-  claim has_no_needless_moves(record)
+  claim no_swap_helps(moves.destinations_of(record))
 
   if @mirror_count() > 0 {
     bounds = @load_bounds()
@@ -92,17 +92,9 @@ fn moves_for(destinations: [List<u32>]) -> Moves {
   proved require destinations.size < 1 << 32
   claim result.new_places.size == destinations.size
   claim every shard, places in result.new_places { places.size == destinations[shard].size }
-  claim has_no_needless_moves(result)
+  claim no_swap_helps(moves.destinations_of(result))
 
-  labeled = relabeling.relabeled(destinations)
-  record = moves.from_destinations(labeled)
-  prove every from, places in record.new_places {
-    every shard in 0..labeled.size {
-      places.count(to => to.shard == shard) == labeled[from].count(label => label == shard)
-    }
-  }
-
-  record
+  moves.from_destinations(relabeling.relabeled(destinations))
 }
 
 // Builds the partition that has each edge at its new place.
@@ -214,13 +206,4 @@ spec fn ends_at<Node: Exact>(nodes: [Node], edges: [Edge], position: Int) -> (No
 spec fn has_every_place<Node: Owned>(places: [List<Place>], shards: [Shard<Node>]) -> Bool {
   places.size == shards.size
     and every index, shard in shards { places[index].size == shard.edges.size }
-}
-
-spec fn has_no_needless_moves(record: Moves) -> Bool {
-  every a, from_a in record.new_places {
-    every b, from_b in record.new_places {
-      from_a.count(to => to.shard == b) + from_b.count(to => to.shard == a)
-        <= from_a.count(to => to.shard == a) + from_b.count(to => to.shard == b)
-    }
-  }
 }

@@ -22,8 +22,7 @@ Moves is Equal
 // its edges by old shard, and then by old position.
 pub fn from_destinations(destinations: [List<u32>]) -> Moves {
   proved require destinations.size < 1 << 32
-  claim result.new_places.size == destinations.size
-  claim every shard, places in result.new_places { follow(places, destinations[shard]) }
+  claim destinations_of(result) == destinations
 
   var new_places = List<List<Place>>()
   var old_places = List.filled(destinations.size, List<Place>())
@@ -113,7 +112,12 @@ spec fn are_in_order(places: [Place]) -> Bool {
   }
 }
 
-pub spec fn follow(places: [Place], destinations: [u32]) -> Bool {
+// The new shard of the edge at each old place.
+pub spec fn destinations_of(record: Moves) -> [[u32]] {
+  record.new_places.map(places => places.map(place => place.shard))
+}
+
+spec fn follow(places: [Place], destinations: [u32]) -> Bool {
   places.size == destinations.size
     and every position, place in places { place.shard == destinations[position] }
 }

@@ -9,7 +9,7 @@ import ./growth
 import ./masters { are_spread, choose_masters, masters_are_copies, with_homes }
 import ./moves { Moves, Place }
 import ./packing { Bounds }
-import ./relabeling
+import ./relabeling { no_swap_helps }
 import ./shard { Edge, Shard, has_edge_at, is_compact, lists_match }
 
 pub type Partition<Node: Key + Copy + Owned> {
