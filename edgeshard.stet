@@ -36,13 +36,12 @@ Full is Shown {
 }
 
 // Returns the least capacity that fits this many edges, with a percentage to spare. Less slack
-// makes the shards more even, and more of it lets an edge join its endpoints more often.
+// makes the shards more even, and more of it lets an edge join its endpoints more often. It never
+// returns more than the number of edges.
 pub fn capacity_for(edge_count: Size, shard_count: ShardCount, slack_percent: Size = 0) -> Size {
   claim never panics
-  claim result * shard_count >= edge_count
-  claim if slack_percent == 0 { (result - 1) * shard_count < edge_count }
 
-  // All of the slack is there, unless one shard can take every edge, and one less wouldn't do.
+  // The edges fit, and so does the slack unless one shard can take them all. One less wouldn't do.
   spec wanted = edge_count * (100 + slack_percent)
   claim result == edge_count or (result < edge_count and 100 * result * shard_count >= wanted)
   claim 100 * (result - 1) * shard_count < wanted

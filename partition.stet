@@ -6,7 +6,7 @@ import ./directory { Directory, is_copy_of }
 import ./exchange { correspond, list_masters, list_mirrors, are_mirror_lists }
 import ./footprint { Footprint, Replica }
 import ./growth
-import ./masters { are_spread, choose_masters, masters_are_copies, with_homes }
+import ./masters { agree, are_spread, choose_masters, master_at, masters_are_copies, with_homes }
 import ./moves { Moves, Place }
 import ./packing { Bounds }
 import ./relabeling { no_swap_helps }
@@ -32,19 +32,15 @@ pub type Partition<Node: Key + Copy + Owned> {
   claim every shard in @shards {
     every local, node in shard.nodes { @node_at(shard.masters[local]) == node }
   }
-  claim every _, footprint in @footprints {
-    every replica in footprint.replicas {
-      @master_named_by(replica) == @master_named_by(footprint.replicas[0])
-    }
-  }
+  claim every _, footprint in @footprints { agree(footprint.replicas, @masters()) }
   // A copy that's at its node's home is the master.
   claim every node, footprint in @footprints {
     every replica in footprint.replicas {
-      if @home_of(node) == replica.shard { @master_named_by(replica) == replica }
+      if @home_of(node) == replica.shard { master_at(@masters(), replica) == replica }
     }
   }
   // Unless it's at home, each master went to the shard that had the fewest, of those with a copy.
-  claim are_spread(with_homes(@footprints, @homes), @shards.map(shard => shard.masters))
+  claim are_spread(with_homes(@footprints, @homes), @masters())
   // What one shard sends is what the other receives, in order, and no shard waits in vain.
   claim every sender in @shards {
     every receiver in @shards { lists_match(sender, receiver, :gather) }
@@ -200,12 +196,12 @@ pub fn Partition.master_of(self, node: Node) -> Replica? {
 
   // Any copy can answer, since they all name the same master.
   prove every other in @footprints[node].replicas {
-    @master_named_by(other) == @master_named_by(replica)
+    master_at(@masters(), other) == master_at(@masters(), replica)
   }
 
   prove every shard in @shards {
     every local in 0..shard.nodes.size {
-      if shard.nodes[local] == node { shard.masters[local] == @master_named_by(replica) }
+      if shard.nodes[local] == node { shard.masters[local] == master_at(@masters(), replica) }
     }
   }
 
@@ -215,7 +211,7 @@ pub fn Partition.master_of(self, node: Node) -> Replica? {
   }
 
   prove every other in @footprints[node].replicas {
-    if @home_of(node) == other.shard { @master_named_by(replica) == other }
+    if @home_of(node) == other.shard { master_at(@masters(), replica) == other }
   }
 
   @shards[replica.shard].masters[replica.local]
@@ -230,9 +226,7 @@ pub spec fn Partition.node_at(self, replica: Replica) -> Node? {
   try (try @shards.get(replica.shard)).nodes.get(replica.local)
 }
 
-spec fn Partition.master_named_by(self, replica: Replica) -> Replica? {
-  try (try @shards.get(replica.shard)).masters.get(replica.local)
-}
+spec fn Partition.masters(self) -> [List<Replica>] { @shards.map(shard => shard.masters) }
 
 // Lists that were translated through the masters' local numbers name the same nodes.
 proof fn translated_lists_match<Node: Key + Copy + Owned>(
