@@ -23,7 +23,7 @@ pub type Place = moves.Place
 pub type Moves = moves.Moves
 
 // Where an edge went. The stream never moves it, so the edge can be sent on to its shard at once.
-// It doesn't hold for an improved partition.
+// Improving may move it, and then `Moves` says where to.
 pub data Placement { shard: u32, edge: Edge }
 
 // Every shard has as many edges as its capacity allows.
@@ -90,7 +90,7 @@ pub fn Sharder.new(
 pub fn Sharder.add(edit self, source: Node, target: Node) -> ignorable Placement fails Full {
   spec before = old self
 
-  // The only panic is for a node whose degree would pass 2^56.
+  // Short of outgrowing memory or a Map, the only panic is for a degree that would pass 2^56.
   claim never panics except [Footprint.count_edge]
 
   // An edge is refused only when every shard is full, and then nothing changes.

@@ -1,9 +1,9 @@
 // Deals a finished partition's edges out again.
 part of partition
 
-// Returns a partition of the same edges with fewer mirrors, and a record of where each edge went.
-// If it finds none, it returns this one, and no edge has moved. No shard ends with more edges than
-// the fullest has now, or fewer than the emptiest. Homes carry over, but don't steer any edge.
+// Looks for a partition of the same edges with fewer mirrors. Returns that if it finds one, or else
+// this one, with a record of where each edge went. No shard ends with more edges than the fullest
+// has now, or fewer than the emptiest. Homes carry over, but don't steer any edge.
 pub fn Partition.improve(self) -> (Partition<Node>, Moves) {
   spec after = result.0
   spec record = result.1
@@ -34,7 +34,7 @@ pub fn Partition.improve(self) -> (Partition<Node>, Moves) {
     }
   }
 
-  // Swapping the numbers of two new shards wouldn't leave more edges where they were.
+  // Swapping the labels of two new shards wouldn't leave more edges where they were.
   claim no_swap_helps(moves.destinations_of(record))
 
   if @mirror_count() > 0 {

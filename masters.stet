@@ -95,6 +95,7 @@ fn with_fixed_masters<Node: Key + Copy + Owned>(
       counts[master.shard] += 1
       if is_copied { set_master(edit masters, footprint.replicas, master) }
     } else {
+      // The types allow a node with no copies, which has nothing to choose from.
       needs_choice[turn] = is_copied
     }
   }
@@ -157,7 +158,7 @@ spec fn fit_32_bits(node_counts: [Size]) -> Bool {
 }
 
 // Every copy has a local number that its shard has, and no two nodes share one.
-pub spec fn are_laid_out(nodes: [Whereabouts], node_counts: [Size]) -> Bool {
+spec fn are_laid_out(nodes: [Whereabouts], node_counts: [Size]) -> Bool {
   every at, node in nodes {
     every replica in node.replicas {
       replica.shard < node_counts.size

@@ -1,4 +1,4 @@
-// The finished shards of a graph.
+// The finished shards of a graph. improving.stet, which is part of this module, deals them again.
 part improving
 
 import ./adjacency { Adjacency }
@@ -39,7 +39,7 @@ pub type Partition<Node: Key + Copy + Owned> {
       if @home_of(node) == replica.shard { master_at(@masters(), replica) == replica }
     }
   }
-  // Unless it's at home, each master went to the shard that had the fewest, of those with a copy.
+  // Each master that wasn't fixed went to the shard that had the fewest, of those with a copy.
   claim are_spread(with_homes(@footprints, @homes), @masters())
   // What one shard sends is what the other receives, in order, and no shard waits in vain.
   claim every sender in @shards {

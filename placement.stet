@@ -4,7 +4,8 @@ import ./footprint { Footprint }
 import ./loads { Loads }
 
 // Returns the shard with room that has the best `fit`, and of those the one with the fewest edges.
-// It only looks at the endpoints' own shards, so a quiet node costs little however many there are.
+// It only looks at the endpoints' own shards and the lightest, so a quiet node costs little however
+// many there are.
 pub fn choose_shard(loads: Loads, source: Footprint, target: Footprint) -> u32 {
   proved require not loads.is_full()
   proved require is_within(source, loads) and is_within(target, loads)

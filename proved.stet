@@ -1,11 +1,13 @@
-// This file is only here for its proofs, which follow a whole stream from `new` to `finish`. It has
-// no "pub module" line, so the package's users can't import it.
+// The proofs that no one function of the package can state: those about several calls, those that
+// say when a call doesn't panic, and the calls that choose which types of node are proved. Nothing
+// runs this file, and it has no "pub module" line, so the package's users can't import it.
 import ./edgeshard { Lead, Partition, Placement, ShardCount, Sharder }
 import ./footprint { Footprint }
 
 pub data NamedEdge<Node: Owned> { source: Node, target: Node }
 
-// Returns the shards, and the edges that each was reported to have taken.
+// Follows a whole stream from `new` to `finish`. Returns the shards, and the edges that each was
+// reported to have taken.
 pub fn shard_stream<Node: Key + Copy + Owned>(
   shard_count: ShardCount,
   capacity: Size,

@@ -1,4 +1,4 @@
-// Checks improved partitions against the rules, using only what a caller can see.
+// Checks improved partitions against the rules, and bounds the mirrors that some graphs keep.
 import random
 import ./helpers/checks { checked_improvement }
 import ./helpers/drawn { Few, Name, as_edges }

@@ -1,4 +1,5 @@
-// The rules allow any copy to be the master, so these check that the masters are spread evenly.
+// Compares the choice of each master with a slow model, with and without homes, and checks that
+// shards with the same nodes share the masters evenly.
 import random
 import ./helpers/checks { check_choice_of_masters }
 import ./helpers/drawn { Name, as_edges, as_homes }

@@ -1,4 +1,5 @@
-// Checks finished partitions against the rules, using only what a caller can see.
+// Checks finished partitions against the rules, and that the type of a node changes nothing, in the
+// stream or in improving.
 import random
 import ./helpers/checks { check_partition }
 import ./helpers/drawn { Few, Name, as_edges }
