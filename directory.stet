@@ -35,8 +35,10 @@ pub fn Directory.expecting(shard_count: ShardCount, arrivals: [Node]) -> Directo
 
   var footprints = Map<Node, Footprint>()
   for at, node in arrivals {
-    // The nodes so far are in order, and have no copies.
+    // The nodes so far are in order.
     invariant footprints.keys() == arrivals[..at]
+
+    // None has a copy yet.
     invariant every _, footprint in footprints { footprint.replicas.is_empty() }
 
     footprints[node] = Footprint.new()

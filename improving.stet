@@ -112,9 +112,11 @@ fn Partition.rearranged(self, record: Moves) -> Partition<Node> {
 
   // Going by new shard adds each of a hub's copies at the end of its sorted list.
   for index, places in record.old_places {
-    // The nodes keep their order, the earlier shards are done, and the later ones are empty.
-    invariant edges.size == index and directory.nodes.size == @shards.size
+    // The nodes keep their order.
     invariant directory.footprints.keys() == @arrivals()
+
+    // The earlier shards are done, and the later ones are empty.
+    invariant edges.size == index and directory.nodes.size == @shards.size
     invariant every later in index..@shards.size { directory.nodes[later].is_empty() }
     invariant every done, row in edges {
       is_compact(directory.nodes[done].size, row)
@@ -150,7 +152,11 @@ fn Partition.renumbered_edges(
     // The claims hold of the edges so far. Each user's release proves this for its own type of
     // node, so it isn't left to a search.
     invariant directory.footprints.keys() == @arrivals()
+
+    // No shard is added.
     invariant directory.nodes.size == (old directory).nodes.size
+
+    // No other shard changes.
     invariant every other, nodes in directory.nodes {
       other == index or nodes == (old directory).nodes[other]
     }

@@ -27,12 +27,15 @@ pub fn from_destinations(destinations: [List<u32>]) -> Moves {
   var new_places = List<List<Place>>()
   var old_places = List.filled(destinations.size, List<Place>())
   for shard, row in destinations {
+    // Each earlier old shard has its row, and each new shard has one from the start.
     invariant new_places.size == shard and old_places.size == destinations.size
     invariant every places in old_places { are_in_order(places) }
 
     var places = List<Place>()
     for position, destination in row {
       invariant old_places.size == destinations.size and follow(places, row[..position])
+
+      // The places so far are paired, in both directions.
       invariant leads_back(new_places + [places], old_places)
       invariant leads_back(old_places, new_places + [places])
 
